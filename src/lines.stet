@@ -64,7 +64,7 @@ pub fn Lines.at(self, window: Window) -> List<Ticket> {
 }
 
 pub fn Lines.join(edit self, window: Window, holder: Relative?, paper: Paper?) {
-  require holder is none or @tickets.all(ticket => ticket.holder != holder)
+  proved require holder is none or @tickets.all(ticket => ticket.holder != holder)
   claim @tickets == old @tickets + [Ticket { number: old @next_number, window, holder, paper }]
 
   @tickets.push(Ticket { number: @next_number, window, holder, paper })

@@ -1,0 +1,198 @@
+// The rules of the office: the moves that any family may make, and what the clerks do each hour.
+import ./clock { Hour }
+import ./household { Household, Refusal, has_valid_papers }
+import ./lines { Lines, Ticket, Visit }
+import ./papers { Paper }
+import ./people { Family, Relative, family_count }
+import ./windows { Window }
+
+// Even the slowest clerk can say no this quickly.
+const refusal_hours = 1
+
+pub type Move =
+  | send(Relative, Paper)  // Takes a number, or changes the paper on one for the same window.
+  | leave(Relative)
+  | complain(Relative, Window)  // Takes a number, or adds to one for the same window.
+
+pub type IllegalMove =
+  | in_another_line(Relative, Window)
+  | at_the_window(Relative)
+  | not_in_line(Relative)
+  | already_complaining(Relative)
+  | complained_today
+
+pub type Event =
+  | joined(Relative, Window, Paper)
+  | changed_paper(Relative, Paper)
+  | left(Relative, Window)
+  | complained(Relative, Window)
+  | paid(Relative, Paper)
+  | turned_away(Relative, Paper, Refusal)
+  | stamped(Relative, Paper)
+  | dismissed(Relative, Window)  // A visit ended without a stamp.
+  | expired(Family, Paper)
+  | morning
+
+pub data News { hour: Hour, event: Event }
+
+pub type Office {
+  pub readonly now: Hour = 0,
+  pub readonly lines: Lines = Lines(),
+  pub readonly households: [Household; family_count] = [Household(); family_count],
+  complaint_days: [Int?; family_count] = [none; family_count],
+  news: List<News> = [],
+}
+
+pub fn Office.new() -> Office { Office {} }
+
+pub fn Office.household(self, family: Family) -> Household { @households[Int(family)] }
+
+pub fn Office.winner(self) -> Family? {
+  Family.all.first_where(family => @household(family).folder.expiry(:permit) is not none)
+}
+
+pub fn Office.may_complain(self, family: Family) -> Bool {
+  @complaint_days[Int(family)] != clock.day(@now)
+}
+
+// What has happened since the last call.
+pub fn Office.take_news(edit self) -> List<News> { replace(edit @news, []) }
+
+fn Office.announce(edit self, event: Event) { @news.push(News { hour: @now, event }) }
+
+pub fn Office.admit_stranger(edit self, window: Window) { @lines.join(window, none, none) }
+
+// The position of a relative's ticket, which has to be one that's waiting at this window.
+fn Office.waiting_at(self, relative: Relative, window: Window) -> Int? {
+  at = try @lines.find(relative)
+  ticket = @lines.tickets[at]
+  if ticket.visit is not none { fail IllegalMove.at_the_window(relative) }
+  if ticket.window != window { fail IllegalMove.in_another_line(relative, ticket.window) }
+  at
+}
+
+pub fn Office.play(edit self, move: Move) {
+  claim if fails { identical(self, old self) }
+  claim identical(@households, old @households)
+
+  // No move puts anybody at a window, or swaps the paper that a clerk has approved.
+  claim every ticket in @lines.tickets { ticket.visit is none or (old @lines).tickets.has(ticket) }
+
+  match move {
+    :send(relative, paper) => @send(relative, paper)
+    :leave(relative) => @leave(relative)
+    :complain(relative, window) => @complain(relative, window)
+  }
+}
+
+fn Office.send(edit self, relative: Relative, paper: Paper) {
+  if @waiting_at(relative, paper.window) is some(at) {
+    @lines.change_paper(at, paper)
+    @announce(:changed_paper(relative, paper))
+  } else {
+    @lines.join(paper.window, relative, paper)
+    @announce(:joined(relative, paper.window, paper))
+  }
+}
+
+fn Office.leave(edit self, relative: Relative) {
+  at = @lines.find(relative) else fail IllegalMove.not_in_line(relative)
+  ticket = @lines.tickets[at]
+  if ticket.visit is not none { fail IllegalMove.at_the_window(relative) }
+  @lines.leave(at)
+  @announce(:left(relative, ticket.window))
+}
+
+fn Office.complain(edit self, relative: Relative, window: Window) {
+  if not @may_complain(relative.family) { fail IllegalMove.complained_today }
+  if @waiting_at(relative, window) is some(at) {
+    if @lines.tickets[at].has_complaint { fail IllegalMove.already_complaining(relative) }
+    @lines.add_complaint(at)
+  } else {
+    @lines.join(window, relative, none)
+    @lines.add_complaint(@lines.tickets.size - 1)
+  }
+
+  @complaint_days[Int(relative.family)] = clock.day(@now)
+  @announce(:complained(relative, window))
+}
+
+// Each free clerk calls a number, an hour goes by, and the visits that are due come to an end.
+pub fn Office.pass_hour(edit self) {
+  for window in Window.all { @call_next(window) }
+  @now += 1
+  for window in Window.all { @end_visit(window) }
+
+  for family in Family.all {
+    for paper in Paper.all {
+      if @household(family).folder.expiry(paper) == @now { @announce(:expired(family, paper)) }
+    }
+  }
+
+  if clock.time_of_day(@now) == clock.opening_time {
+    for edit each_household in @households { each_household.collect_allowance() }
+    @announce(:morning)
+  }
+}
+
+spec fn is_approved(ticket: Ticket) -> Bool { ticket.visit is some(visit) and visit.is_approved }
+
+fn Office.call_next(edit self, window: Window) {
+  // An application is only approved on papers that are valid at this hour.
+  claim every ticket in @lines.tickets {
+    if is_approved(ticket) and not (old @lines).tickets.has(ticket) {
+      ticket.holder is some(relative)
+        and ticket.paper is some(paper)
+        and has_valid_papers((old @households)[Int(relative.family)].folder, paper, @now)
+    }
+  }
+
+  at = @lines.front(window) else return
+  ticket = @lines.tickets[at]
+  if ticket.visit is not none or window.is_at_lunch(@now) { return }
+
+  var visit = Visit {
+    ends: window.finish(@now, window.pace + ticket.extra_hours()),
+    is_approved: false,
+  }
+
+  if ticket.holder is some(relative) and ticket.paper is some(paper) {
+    if @households[Int(relative.family)].apply(paper, @now) is some(refusal) {
+      visit.ends = window.finish(@now, refusal_hours + ticket.extra_hours())
+      @announce(:turned_away(relative, paper, refusal))
+    } else {
+      visit.is_approved = true
+      @announce(:paid(relative, paper))
+    }
+  }
+
+  @lines.call(window, visit)
+}
+
+fn Office.end_visit(edit self, window: Window) {
+  // A family only gets a stamp for an application of its own that was approved.
+  claim every family: Family {
+    every paper: Paper {
+      if @household(family).folder.stamps[Int(paper)]
+          != (old self).household(family).folder.stamps[Int(paper)] {
+        any ticket in (old @lines).tickets {
+          is_approved(ticket) and ticket.paper == paper and ticket.holder?.family == family
+        }
+      }
+    }
+  }
+
+  at = @lines.front(window) else return
+  ticket = @lines.tickets[at]
+  visit = ticket.visit else return
+  if visit.ends > @now { return }
+
+  @lines.leave(at)
+  relative = ticket.holder else return
+  if visit.is_approved and ticket.paper is some(paper) {
+    @households[Int(relative.family)].receive(paper, @now)
+    @announce(:stamped(relative, paper))
+  } else {
+    @announce(:dismissed(relative, window))
+  }
+}
