@@ -23,6 +23,11 @@ pub fn Ticket.extra_hours(self) -> Int {
   if @has_complaint { complaint_hours } else { 0 }
 }
 
+// When a full visit that begins at `hour` ends. One that has already begun keeps its own end.
+pub fn Ticket.end_if_called(self, hour: Hour) -> Hour {
+  @visit?.ends else @window.finish(hour, @window.pace + @extra_hours())
+}
+
 // The tickets of every window, in the order that they were taken.
 pub type Lines { pub readonly tickets: List<Ticket> = [], pub readonly next_number: Int = 1 }
   // Each relative stands in at most one line.
@@ -83,13 +88,25 @@ pub fn Lines.call(edit self, window: Window, visit: Visit) {
   @tickets[at].visit = visit
 }
 
-// When a waiting number should be called, if those ahead of it stay and are all served.
-// `next_number` gives the time for somebody who joins now.
-pub fn Lines.expected_call(self, window: Window, number: Int, now: Hour) -> Hour {
+// When a waiting ticket should be called, if those ahead of it stay and are all served.
+pub fn Lines.expected_call(self, ticket: Ticket, now: Hour) -> Hour {
+  @free_after(ticket.window, ticket.number, now)
+}
+
+pub fn Lines.expected_end(self, ticket: Ticket, now: Hour) -> Hour {
+  ticket.end_if_called(@expected_call(ticket, now))
+}
+
+// When a number that's taken now should be called.
+pub fn Lines.next_opening(self, window: Window, now: Hour) -> Hour {
+  @free_after(window, @next_number, now)
+}
+
+// When the clerk is free again, after serving the numbers below `number`.
+fn Lines.free_after(self, window: Window, number: Int, now: Hour) -> Hour {
   var hour = now
   for ticket in @tickets {
-    if ticket.window != window or ticket.number >= number { continue }
-    hour = ticket.visit?.ends else window.finish(hour, window.pace + ticket.extra_hours())
+    if ticket.window == window and ticket.number < number { hour = ticket.end_if_called(hour) }
   }
 
   window.next_open(hour)

@@ -15,17 +15,17 @@ test "a line keeps its order when somebody leaves or comes back" {
 
 test "the expected call allows for pace, lunch and complaints" {
   var lines = Lines()
-  expect lines.expected_call(:records, lines.next_number, 0) == 0
+  expect lines.next_opening(:records, 0) == 0
 
   lines.join(:records, :gran, :address)
   lines.join(:records, :bea, :address)
   lines.join(:zoning, none, none)
-  expect lines.expected_call(:records, 2, 0) == 2
-  expect lines.expected_call(:records, lines.next_number, 0) == 5  // Lunch is at hour 4.
+  expect lines.expected_call(lines.tickets[1], 0) == 2
+  expect lines.next_opening(:records, 0) == 5  // Lunch is at hour 4.
 
   lines.add_complaint(0)
-  expect lines.expected_call(:records, 2, 0) == 5
+  expect lines.expected_call(lines.tickets[1], 0) == 5
 
   lines.call(:records, Visit { ends: 3, is_approved: false })
-  expect lines.expected_call(:records, 2, 1) == 3
+  expect lines.expected_call(lines.tickets[1], 1) == 3
 }

@@ -151,10 +151,7 @@ fn Office.call_next(edit self, window: Window) {
   ticket = @lines.tickets[at]
   if ticket.visit is not none or window.is_at_lunch(@now) { return }
 
-  var visit = Visit {
-    ends: window.finish(@now, window.pace + ticket.extra_hours()),
-    is_approved: false,
-  }
+  var visit = Visit { ends: ticket.end_if_called(@now), is_approved: false }
 
   if ticket.holder is some(relative) and ticket.paper is some(paper) {
     if @households[Int(relative.family)].apply(paper, @now) is some(refusal) {

@@ -1,0 +1,129 @@
+// Draws the office: the lines, everybody's papers, and how things stand for your relatives.
+import unicode
+import ./clock { Hour, date }
+import ./lines { Ticket }
+import ./office { Office }
+import ./papers { Folder, Paper, needs }
+import ./people { Family, Relative }
+import ./windows { Window }
+
+const width = 79
+
+pub fn draw(office: Office) -> Text {
+  heading = "=== {date(office.now)} ".pad_end(width, '=')
+  queues = Window.all.map(window => queue(office, window)).join("\n")
+  "{heading}\n{queues}\n\n{paper_table(office)}\n{relative_table(office)}"
+}
+
+fn queue(office: Office, window: Window) -> Text {
+  lunch = if window.is_at_lunch(office.now) { "AT LUNCH" } else { "lunch" }
+  clerk = "{window.clerk}, {window.pace}h each, {lunch} {window.lunch_starts}-{window.lunch_ends}"
+  opening = date(office.lines.next_opening(window, office.now))
+  heading = "{window.title.upper_ascii().pad_end(9)}{clerk.pad_end(38)}next opening {opening}"
+  entries = office.lines.at(window).map(ticket => entry(ticket))
+  if entries.is_empty() { heading } else { "{heading}\n{wrapped(entries)}" }
+}
+
+// Brackets mark whoever is at the window.
+fn entry(ticket: Ticket) -> Text {
+  who = ticket.holder?.title else "stranger"
+  paper = if ticket.paper is some(wanted) { ": {wanted.name}" } else { "" }
+  complaint = if ticket.has_complaint { " +COMPLAINT" } else { "" }
+  text = "#{ticket.number} {who}{paper}{complaint}"
+  if ticket.visit is none { text } else { "[{text}]" }
+}
+
+fn wrapped(entries: [Text]) -> Text {
+  var rows = List<Text>(), row = " "
+  for text in entries {
+    if row.size + text.size + 3 > width { rows.push(replace(edit row, " ")) }
+    row.add(" < {text}")
+  }
+
+  rows.push(row)
+  rows.join("\n")
+}
+
+fn paper_table(office: Office) -> Text {
+  var heading: List<Text> = ["PAPER", "AT", "FEE", "LASTS", "NEEDS"]
+  var rows = List<List<Text>>()
+  for paper in Paper.all {
+    lifetime = if paper == :permit { "" } else { "{paper.lifetime}h" }
+    wanted = needs(paper).map(need => need.name).join(" ")
+    rows.push([
+      paper.name,
+      paper.window.title,
+      "${paper.fee}",
+      lifetime,
+      wanted,
+      expiry_cell(office, :you, paper),
+    ])
+  }
+
+  heading.push("YOURS EXPIRES")
+  rivals = Family.all.filter(family => family != :you).map(family => rival_row(office, family))
+  unicode.format_table([heading] + rows, []) + unicode.format_table(rivals, [])
+}
+
+fn expiry_cell(office: Office, family: Family, paper: Paper) -> Text {
+  expiry = office.household(family).folder.expiry(paper) else return "-"
+  if expiry <= office.now { "EXPIRED" } else { "{date(expiry)} ({expiry - office.now}h)" }
+}
+
+// A rival's money, and its valid papers with the hours that each has left.
+fn rival_row(office: Office, family: Family) -> List<Text> {
+  household = office.household(family)
+  var valid = List<Text>()
+  for paper in Paper.all {
+    if household.folder.expiry(paper) is some(expiry) and expiry > office.now {
+      valid.push("{paper.name} ({expiry - office.now}h)")
+    }
+  }
+
+  held = if valid.is_empty() { "no valid papers" } else { valid.join(" ") }
+  ["{family.surname}s", "${household.money}", held]
+}
+
+fn relative_table(office: Office) -> Text {
+  complaint = if office.may_complain(:you) { "one complaint" } else { "no complaint" }
+  rows = Family.you.relatives()
+    .map(relative => "  {relative.title.pad_end(6)}{status(office, relative)}")
+  "You have ${office.household(:you).money}, and {complaint} left today.\n{rows.join("\n")}"
+}
+
+// What a relative is doing, with a warning if it looks like ending in a refusal.
+pub fn status(office: Office, relative: Relative) -> Text {
+  ticket = office.lines.ticket_of(relative) else return "is free"
+  ends = date(office.lines.expected_end(ticket, office.now))
+  if ticket.visit is some(visit) {
+    outcome = if visit.is_approved and ticket.paper is some(paper) {
+      "{paper.name} stamped"
+    } else {
+      "free"
+    }
+
+    return "is at the {ticket.window.title} window: {outcome} {ends}"
+  }
+
+  call = office.lines.expected_call(ticket, office.now)
+  waiting = "holds #{ticket.number} at {ticket.window.title}: called {date(call)}"
+  paper = ticket.paper else return "{waiting}, free {ends}"
+  folder = expected_folder(office, relative.family, call)
+  match folder.first_lacking(paper, call) {
+    none => "{waiting}, {paper.name} stamped {ends}"
+    some(need) if folder.expiry(need) is none => "{waiting}, BUT with no {need.name} yet"
+    some(need) => "{waiting}, BUT with an expired {need.name}"
+  }
+}
+
+// A family's papers at a later hour, if it gets the ones that it's in line for.
+fn expected_folder(office: Office, family: Family, hour: Hour) -> Folder {
+  var folder = office.household(family).folder
+  for ticket in office.lines.tickets {
+    if ticket.holder?.family != family or ticket.visit?.is_approved == false { continue }
+    stamped = office.lines.expected_end(ticket, office.now)
+    if ticket.paper is some(paper) and stamped <= hour { folder.stamp(paper, stamped) }
+  }
+
+  folder
+}

@@ -1,0 +1,58 @@
+test "the board shows lines, papers and relatives" {
+  var office = Office()
+  office.play(:send(:gran, :photo))
+  office.play(:send(:bea, :photo))
+  office.play(:send(:uncle, :address))
+  office.admit_stranger(:records)
+  office.play(:send(:ada, :address))
+  office.play(:complain(:ada, :records))
+  office.pass_hour()
+  office.pass_hour()
+  office.play(:send(:kid, :id))
+  office.play(:send(:gran, :sidewalk))
+  office.pass_hour()
+  expect draw(office) == """
+    === Mon 12:00 =================================================================
+    PHOTOS   Mr. Flash, 1h each, AT LUNCH 12-13    next opening Mon 13:00
+    RECORDS  Mrs. Dewey, 2h each, lunch 13-14      next opening Tue 12:00
+      < [#4 stranger] < #5 Ada Pruitt: address +COMPLAINT < #6 KID: id
+    HEALTH   Dr. Pith, 2h each, AT LUNCH 11-13     next opening Mon 13:00
+    ZONING   Mr. Sloe, 3h each, AT LUNCH 12-13     next opening Mon 15:00
+      < [#7 GRAN: sidewalk]
+    PERMITS  Ms. Finch, 1h each, lunch 13-15       next opening Mon 12:00
+
+    PAPER     AT       FEE  LASTS  NEEDS                 YOURS EXPIRES
+    photo     Photos   $2   6h                           Mon 16:00 (4h)
+    address   Records  $2   12h                          Tue 15:00 (11h)
+    id        Records  $4   14h    photo address         -
+    sidewalk  Zoning   $4   12h    address               -
+    recipe    Health   $2   10h                          -
+    sign      Permits  $3   6h     id sidewalk           -
+    lemons    Health   $3   5h     id recipe             -
+    permit    Permits  $6          sidewalk sign lemons  -
+    Crabbs   $20  photo (5h)
+    Pruitts  $22  no valid papers
+
+    You have $14, and one complaint left today.
+      GRAN  is at the Zoning window: sidewalk stamped Mon 15:00
+      UNCLE is free
+      KID   holds #6 at Records: called Tue 10:00, BUT with an expired photo
+    """
+}
+
+test "a relative's status counts papers that are on the way" {
+  var office = Office()
+  office.admit_stranger(:zoning)
+  office.play(:send(:gran, :sidewalk))
+  expect status(office, :gran) == "holds #2 at Zoning: called Mon 13:00, BUT with no address yet"
+  office.play(:send(:uncle, :address))
+  expect status(office, :gran) == "holds #2 at Zoning: called Mon 13:00, sidewalk stamped Mon 16:00"
+}
+
+test "a long line wraps" {
+  var office = Office()
+  for relative in Relative.all { office.play(:send(relative, :sidewalk)) }
+  office.play(:complain(:viv, :zoning))
+  expect draw(office).lines().all(line => line.size <= width)
+  expect Relative.all.all(relative => draw(office).contains("{relative.title}: sidewalk"))
+}
