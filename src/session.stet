@@ -1,0 +1,117 @@
+// The conversation with the player: a line comes in, and text goes out.
+import ./board
+import ./clock { date }
+import ./commands { BadCommand, Command }
+import ./game { Game }
+import ./lines { complaint_hours }
+import ./narration
+import ./office { Event, IllegalMove, Move }
+import ./people { Family, Relative }
+import ./windows { Window }
+
+const welcome = """
+  PLEASE TAKE A NUMBER
+
+  You, the Crabbs and the Pruitts all want the same corner for a lemonade stand.
+  The first family to get the permit has it. The permit takes other papers,
+  which take other papers, and all of them expire.
+
+  Try "gran address" to put Gran in line, Enter to let an hour pass, or "help".
+  """
+
+const help = """
+  Give as many orders as you like, and then wait. WHO is gran, uncle or kid.
+    WHO PAPER            take a number for that paper, as in "gran address". One
+                         who's already in that line just asks for the new paper
+    leave WHO            give up a place in line
+    complain WHO         make that visit {complaint_hours}h longer, to hold up whoever is behind
+    complain WHO WINDOW  take a number just to complain. You get one complaint a day
+    wait, or just Enter  let an hour pass
+    wait N               let N hours pass, or fewer if there's news for you
+    look, help, quit
+
+  You can take a number with no papers at all. But when it's called, you need
+  the fee and a valid copy of everything under NEEDS. You keep what you show.
+  The office is open 9:00 to 17:00. Overnight, lines stay and papers don't age.
+  """
+
+pub type Session { game: Game, pub readonly is_over: Bool = false }
+
+pub fn Session.new(seed: u64) -> Session { Session { game: Game(seed) } }
+
+pub fn Session.greeting(self) -> Text { "{welcome}\n\n{board.draw(@game.office)}" }
+
+pub fn Session.respond(edit self, line: Str) -> Text {
+  @obey(commands.parse(line)) catch e {
+    match e {
+      BadCommand(bad) => bad.message
+      IllegalMove(illegal) => narration.objection(illegal)
+    }
+  }
+}
+
+fn Session.obey(edit self, command: Command) -> Text {
+  match command {
+    :send(who, paper) => @order(who, :send(who, paper))
+    :leave(who) => @order(who, :leave(who))
+    :complain(who, window) => @order(who, :complain(who, window else @window_of(who)))
+    :wait(hours) => @wait(hours)
+    :look => board.draw(@game.office)
+    :help => help
+    :quit => {
+      @is_over = true
+      "You go home and drink the lemonade yourselves."
+    }
+  }
+}
+
+fn Session.window_of(self, who: Relative) -> Window {
+  @game.office.lines.ticket_of(who)?.window else fail IllegalMove.not_in_line(who)
+}
+
+fn Session.order(edit self, who: Relative, move: Move) -> Text {
+  @game.play(move)
+  _ = @game.take_news()  // The status says the same, and adds the forecast.
+  "{who.title} {board.status(@game.office, who)}."
+}
+
+fn Session.wait(edit self, hours: Int) -> Text {
+  var reports = List<Text>()
+  for _ in 0..hours {
+    @game.end_turn()
+    news = @game.take_news()
+    reports.append(news.filter_map(item => narration.report(item)))
+    if @game.office.winner() is some(family) {
+      @is_over = true
+      return "{reports.join("\n")}\n\n{@ending(family)}"
+    }
+
+    if news.any(item => is_for_player(item.event)) { break }
+  }
+
+  reports.push("\n{board.draw(@game.office)}")
+  reports.join("\n")
+}
+
+// Whether the player might want to change their orders on hearing this.
+fn is_for_player(event: Event) -> Bool {
+  match event {
+    :stamped(who, _) | :dismissed(who, _) => who.family == :you
+    :expired(family, _) => family == :you
+    :complained(_, _) => true
+    :joined(_, _, _) | :changed_paper(_, _) | :left(_, _) => false
+    :paid(_, _) | :turned_away(_, _, _) | :morning => false
+  }
+}
+
+fn Session.ending(self, winner: Family) -> Text {
+  verdict = if winner == :you { "You win!" } else { "You lose. A cup is 50 cents." }
+  """
+       /\\/\\/\\/\\/\\/\\/\\/\\/\\/\\/\\/\\
+      |{"  {winner.surname.upper_ascii()} LEMONADE".pad_end(24)}|
+      |  OPEN FOR BUSINESS     |
+      |    \\_/  \\_/  \\_/  (_)> |
+      |========================|
+    The {winner.surname}s open their stand on {date(@game.office.now)}. {verdict}
+    """
+}

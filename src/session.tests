@@ -1,0 +1,25 @@
+test "orders are answered with a forecast, and mistakes with a reason" {
+  var session = Session(1)
+  expect session.respond("gran sidewalk").ends_with("BUT with no address yet.")
+  expect session.respond("gran photo")
+    == "GRAN is in line at Zoning. To give up that place: leave gran"
+  expect session.respond("leave gran") == "GRAN is free."
+  expect session.respond("complain gran") == "GRAN isn't in a line."
+  expect session.respond("complain gran health").starts_with("GRAN holds #5 at Health")
+  expect session.respond("dance") == BadCommand.unknown_command.message
+  expect session.game.office.now == 0
+}
+
+test "a long wait stops at news for the player" {
+  var session = Session(1)
+  _ = session.respond("gran photo")
+  expect session.respond("wait 1000").contains("GRAN gets a stamp")
+  expect session.game.office.household(:you).folder.stamps[0] == session.game.office.now
+}
+
+test "any line gets an answer" (lines: List<Text>) {
+  var session = Session(1)
+  for line in lines {
+    if not session.is_over { expect not session.respond(line).is_blank() }
+  }
+}
