@@ -1,17 +1,20 @@
 // A family's money and papers. Applying for a paper is the only way to spend money.
 import ./clock { Hour }
 import ./papers { Folder, Paper, needs }
+import ./plan { Plan, Step, is_used_in_time }
 
 pub const starting_money = 22
 pub const daily_allowance = 5
 
-pub type Refusal = missing(Paper) | expired(Paper) | cannot_pay
+pub type Refusal = missing(Paper) | expired(Paper) | cannot_pay | unwanted
 
 pub type Household {
   pub readonly money: Int = starting_money,
   pub readonly folder: Folder = Folder {},
+  pub readonly plan: Plan? = none,  // The player has none, and pays for whatever they ask for.
 }
   claim @money >= 0
+  claim every method except [apply] { @money >= old @money }
 
 pub fn Household.new() -> Household { Household {} }
 
@@ -22,24 +25,39 @@ pub spec fn has_valid_papers(folder: Folder, paper: Paper, now: Hour) -> Bool {
   }
 }
 
-// Why an application would be turned down at this hour, if it would.
-pub fn Household.refusal(self, paper: Paper, now: Hour) -> Refusal? {
+pub spec fn is_wanted(plan: Plan?, paper: Paper, stamped: Hour) -> Bool {
+  if plan is some(current) {
+    paper == :permit or is_used_in_time(current, paper, stamped)
+  } else {
+    true
+  }
+}
+
+// Why an application would go no further, if it would.
+fn Household.refusal(self, paper: Paper, now: Hour, stamped: Hour) -> Refusal? {
   if @folder.first_lacking(paper, now) is some(need) {
     return if @folder.expiry(need) is none { :missing(need) } else { :expired(need) }
   }
 
+  if @plan is some(plan) and not plan.is_worth_buying(paper, stamped) { return :unwanted }
   if @money < paper.fee { :cannot_pay } else { none }
 }
 
-// Pays the fee, or else says why not.
-pub fn Household.apply(edit self, paper: Paper, now: Hour) -> Refusal? {
-  claim (result is none) == (has_valid_papers(@folder, paper, now) and old @money >= paper.fee)
+// Pays now for a paper that the clerk will stamp at `stamped`, or else says why not.
+pub fn Household.apply(edit self, paper: Paper, now: Hour, stamped: Hour) -> Refusal? {
+  claim (result is none)
+    == (has_valid_papers(@folder, paper, now)
+      and old @money >= paper.fee
+      and is_wanted(@plan, paper, stamped))
+  claim identical(self, Household { ..old self, money: @money })
   claim @money == old @money - if result is none { paper.fee } else { 0 }
 
-  if @refusal(paper, now) is some(reason) { return reason }
+  if @refusal(paper, now, stamped) is some(reason) { return reason }
   @money -= paper.fee
   none
 }
+
+pub fn Household.adopt(edit self, take plan: Plan) { @plan = plan }
 
 pub fn Household.receive(edit self, paper: Paper, now: Hour) { @folder.stamp(paper, now) }
 
@@ -47,13 +65,24 @@ pub fn Household.collect_allowance(edit self) { @money += daily_allowance }
 
 test "an application needs valid papers and the fee" {
   var household = Household()
-  expect household.apply(:sidewalk, 0) == :missing(:address)
+  expect household.apply(:sidewalk, 0, 3) == :missing(:address)
   household.receive(:address, 2)
-  expect household.apply(:sidewalk, 14) == :expired(:address)
+  expect household.apply(:sidewalk, 14, 17) == :expired(:address)
   expect household.money == starting_money
-  expect household.apply(:sidewalk, 13) is none
+  expect household.apply(:sidewalk, 13, 16) is none
   expect household.money == starting_money - 4
 
   household.money = 3
-  expect household.apply(:sidewalk, 13) == :cannot_pay
+  expect household.apply(:sidewalk, 13, 16) == :cannot_pay
+}
+
+test "a family with a plan won't pay for a paper that would expire first" {
+  var household = Household()
+  household.adopt(Plan {
+    steps: [Step { paper: :id, relative: :bea, joins: 9, called: 9, stamped: 11 }],
+  })
+
+  expect household.apply(:photo, 2, 3) == :unwanted
+  expect household.money == starting_money
+  expect household.apply(:photo, 3, 4) is none
 }

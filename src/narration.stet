@@ -36,6 +36,7 @@ fn rejection(paper: Paper, refusal: Refusal) -> Text {
   match refusal {
     :missing(need) => "is DENIED {paper.name}: \"And where is your {need.title}?\""
     :expired(need) => "is DENIED {paper.name}: \"This {need.title} has expired.\""
+    :unwanted => "checks the family's schedule, and won't pay for {paper.name}."
     :cannot_pay => "is DENIED {paper.name}: \"It's ${paper.fee}, and we don't take lemons.\""
   }
 }

@@ -1,9 +1,10 @@
 // The rules of the office: the moves that any family may make, and what the clerks do each hour.
 import ./clock { Hour }
-import ./household { Household, Refusal, has_valid_papers }
+import ./household { Household, Refusal, has_valid_papers, is_wanted }
 import ./lines { Lines, Ticket, Visit }
 import ./papers { Paper }
 import ./people { Family, Relative, family_count }
+import ./plan { Plan }
 import ./windows { Window }
 
 // Even the slowest clerk can say no this quickly.
@@ -59,6 +60,10 @@ pub fn Office.may_complain(self, family: Family) -> Bool {
 pub fn Office.take_news(edit self) -> List<News> { replace(edit @news, []) }
 
 fn Office.announce(edit self, event: Event) { @news.push(News { hour: @now, event }) }
+
+pub fn Office.adopt(edit self, family: Family, take plan: Plan) {
+  @households[Int(family)].adopt(plan)
+}
 
 pub fn Office.admit_stranger(edit self, window: Window) { @lines.join(window, none, none) }
 
@@ -147,6 +152,21 @@ fn Office.call_next(edit self, window: Window) {
     }
   }
 
+  // A family only pays the fee of its own approved application. If it has a plan, that uses the
+  // paper in time, going by the hour when this visit really ends.
+  claim every family: Family {
+    spec before = (old @households)[Int(family)]
+    @households[Int(family)].money == before.money or any ticket in @lines.tickets {
+      ticket.window == window
+        and ticket.holder?.family == family
+        and ticket.paper is some(paper)
+        and ticket.visit is some(visit)
+        and visit.is_approved
+        and @households[Int(family)].money == before.money - paper.fee
+        and is_wanted(before.plan, paper, visit.ends)
+    }
+  }
+
   at = @lines.front(window) else return
   ticket = @lines.tickets[at]
   if ticket.visit is not none or window.is_at_lunch(@now) { return }
@@ -154,7 +174,7 @@ fn Office.call_next(edit self, window: Window) {
   var visit = Visit { ends: ticket.end_if_called(@now), is_approved: false }
 
   if ticket.holder is some(relative) and ticket.paper is some(paper) {
-    if @households[Int(relative.family)].apply(paper, @now) is some(refusal) {
+    if @households[Int(relative.family)].apply(paper, @now, visit.ends) is some(refusal) {
       visit.ends = window.finish(@now, refusal_hours + ticket.extra_hours())
       @announce(:turned_away(relative, paper, refusal))
     } else {
