@@ -40,6 +40,10 @@ pub fn Folder.is_valid(self, paper: Paper, hour: Hour) -> Bool {
   @stamps[Int(paper)] is some(stamped) and stamped <= hour < paper.expiry(stamped)
 }
 
+pub fn Folder.is_due_after(self, paper: Paper, hour: Hour) -> Bool {
+  @stamps[Int(paper)] is some(stamped) and stamped > hour
+}
+
 // The first paper that an application for `paper` needs, and that's missing or expired.
 pub fn Folder.first_lacking(self, paper: Paper, hour: Hour) -> Paper? {
   needs(paper).first_where(need => not @is_valid(need, hour))
