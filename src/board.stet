@@ -4,7 +4,7 @@ import ./clock { Hour, date }
 import ./lines { Ticket }
 import ./office { Office }
 import ./papers { Folder, Paper, needs }
-import ./people { Family, Relative }
+import ./people { Family, Relative, rivals }
 import ./windows { Window }
 
 const width = 79
@@ -61,8 +61,8 @@ fn paper_table(office: Office) -> Text {
   }
 
   heading.push("YOURS EXPIRES")
-  rivals = Family.all.filter(family => family != :you).map(family => rival_row(office, family))
-  unicode.format_table([heading] + rows, []) + unicode.format_table(rivals, [])
+  rival_rows = rivals.map(family => rival_row(office, family))
+  unicode.format_table([heading] + rows, []) + unicode.format_table(rival_rows, [])
 }
 
 fn expiry_cell(office: Office, family: Family, paper: Paper) -> Text {

@@ -1,6 +1,9 @@
 // The order of play, and the strangers who wander in.
 import random
 import ./office { Move, News, Office }
+import ./people { Family, family_count, rivals }
+import ./planner
+import ./rival
 import ./windows { Window }
 
 const strangers_at_opening = 3
@@ -24,8 +27,24 @@ pub fn Game.take_news(edit self) -> List<News> { @office.take_news() }
 
 // Runs the game up to the player's turn in the next hour.
 pub fn Game.end_turn(edit self) {
+  (_, after) = rivals_around_player(@office.now % family_count)
+  for family in after { rival.take_turn(edit @office, family) }
+
+  // The lines are now settled for this hour, so these are the plans that decide what's paid for.
+  for family in rivals { @office.adopt(family, planner.make_plan(@office, family)) }
   @office.pass_hour()
+  if @office.winner() is not none { return }
+
   if @rng.chance(stranger_chance) { @admit_stranger() }
+  (before, _) = rivals_around_player(@office.now % family_count)
+  for family in before { rival.take_turn(edit @office, family) }
+}
+
+// Who moves before the player in an hour, and who after. The families take turns to go first.
+table rivals_around_player(turn: Int) -> ([Family], [Family]) {
+  0    => ([], [:crabb, :pruitt])
+  1    => ([:crabb, :pruitt], [])
+  else => ([:pruitt], [:crabb])
 }
 
 fn Game.admit_stranger(edit self) {

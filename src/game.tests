@@ -1,0 +1,110 @@
+import ./office { Event }
+import ./papers { Paper, needs }
+import ./people { Relative }
+
+// Checks a game's news against the rules, using only what it has heard and the printed tables.
+type Auditor {
+  waiting: List<(Relative, Window)> = [],  // In the order that they joined.
+  at_window: List<Relative> = [],
+  paid_for: Map<Relative, Paper> = Map(),
+  expiries: Map<(Family, Paper), Int> = Map(),
+  money: [Int; 3] = [22; 3],
+}
+
+fn Auditor.hear(edit self, news: News) {
+  match news.event {
+    :joined(who, window, _) => @join(who, window)
+    :complained(who, window) => if not @waiting.has((who, window)) { @join(who, window) }
+    :changed_paper(who, paper) => expect @waiting.has((who, paper.window))
+    :left(who, window) => {
+      expect @waiting.has((who, window))
+      @waiting.retain(place => place.0 != who)
+    }
+    :paid(who, paper) => {
+      @call(who, paper.window)
+      for need in needs(paper) {
+        expect news.hour < (@expiries.get((who.family, need)) else 0)
+      }
+
+      @paid_for[who] = paper
+      @money[Int(who.family)] -= paper.fee
+      expect @money[Int(who.family)] >= 0
+    }
+    :turned_away(who, paper, _) => @call(who, paper.window)
+    :stamped(who, paper) => {
+      expect @paid_for.swap_remove(who) == paper
+      @expiries[(who.family, paper)] = news.hour + paper.lifetime
+      @at_window.retain(other => other != who)
+    }
+    :dismissed(who, window) => {
+      expect not @paid_for.has(who)
+      if not @at_window.has(who) { @call(who, window) }  // A bare complaint isn't announced.
+      @at_window.retain(other => other != who)
+    }
+    :expired(family, paper) => expect @expiries.get((family, paper)) == Int(news.hour)
+    :morning => for edit money in @money { money += 5 }
+  }
+}
+
+fn Auditor.join(edit self, who: Relative, window: Window) {
+  expect not @at_window.has(who) and @waiting.all(place => place.0 != who)
+  @waiting.push((who, window))
+}
+
+fn Auditor.call(edit self, who: Relative, window: Window) {
+  expect @waiting.first_where(place => place.1 == window) == (who, window)
+  @waiting.retain(place => place.0 != who)
+  @at_window.push(who)
+}
+
+// Ends the player's turn, and audits all that follows.
+fn Auditor.watch_hour(edit self, edit game: Game) {
+  game.end_turn()
+  for news in game.take_news() {
+    @hear(news)
+    if news.event is :paid(who, paper) and who.family != :you and paper != :permit {
+      plan = game.office.household(who.family).plan else panic("a rival paid with no plan")
+      stamped = game.office.lines.ticket_of(who)?.visit?.ends else game.office.now
+      expect plan.steps.any(
+        step => needs(step.paper).has(paper) and stamped <= step.called < stamped + paper.lifetime
+      )
+    }
+  }
+
+  expect game.office.households.map(household => Int(household.money)) == copy @money[..]
+}
+
+// Five days, which is far longer than a game should take.
+const patience = 40
+
+type Choice = order(Move) | follow_plan | wait
+
+test "whatever the player does, the rules hold and somebody opens" (
+  seed: u8,
+  choices: List<Choice>,
+) {
+  var game = Game(seed), auditor = Auditor {}
+  for choice in choices {
+    if game.office.winner() is not none { break }
+    match choice {
+      :order(:send(who, paper)) => game.play(:send(players_own(who), paper)) catch _ {}
+      :order(:leave(who)) => game.play(:leave(players_own(who))) catch _ {}
+      :order(:complain(who, window)) => game.play(:complain(players_own(who), window)) catch _ {}
+      :follow_plan => for move in rival.scheduled_moves(game.office, :you) { game.play(move) }
+      :wait => auditor.watch_hour(edit game)
+    }
+  }
+
+  deadline = game.office.now + patience
+  while game.office.winner() is none {
+    expect game.office.now < deadline
+    auditor.watch_hour(edit game)
+  }
+}
+
+fn players_own(who: Relative) -> Relative { Family.you.relatives()[Int(who) % 3] }
+
+test "the families take turns to go first" {
+  firsts = [0, 1, 2].map(turn => rivals_around_player(turn).0.first() else Family.you)
+  expect firsts == [:you, :crabb, :pruitt]
+}
