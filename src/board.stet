@@ -85,10 +85,10 @@ fn rival_row(office: Office, family: Family) -> List<Text> {
 }
 
 fn relative_table(office: Office) -> Text {
-  complaint = if office.may_complain(:you) { "one complaint" } else { "no complaint" }
+  forms = office.forms_left(:you).with_noun("complaint form", "complaint forms")
   rows = Family.you.relatives()
     .map(relative => "  {relative.title.pad_end(6)}{status(office, relative)}")
-  "You have ${office.household(:you).money}, and {complaint} left today.\n{rows.join("\n")}"
+  "You have ${office.household(:you).money} and {forms}.\n{rows.join("\n")}"
 }
 
 // What a relative is doing, with a warning if it looks like ending in a refusal.

@@ -33,7 +33,7 @@ test "the board shows lines, papers and relatives" {
     Crabbs   $20  photo (5h)
     Pruitts  $22  no valid papers
 
-    You have $14, and one complaint left today.
+    You have $14 and 2 complaint forms.
       GRAN  is at the Zoning window: sidewalk stamped Mon 15:00
       UNCLE is free
       KID   holds #6 at Records: called Tue 10:00, BUT with an expired photo

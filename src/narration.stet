@@ -61,6 +61,7 @@ pub fn objection(illegal: IllegalMove) -> Text {
     :not_in_line(who) => "{who.title} isn't in a line."
     :already_complaining(who) => "{who.title} already has a complaint to make."
     :complained_today => "A family may only complain once a day."
+    :out_of_forms => "You've used all your complaint forms."
   }
 }
 

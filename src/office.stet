@@ -10,6 +10,10 @@ import ./windows { Window }
 // Even the slowest clerk can say no this quickly.
 const refusal_hours = 1
 
+// Each family's supply for the whole game. With no such limit, families that complain well can
+// keep each other's papers expiring for ever.
+pub const complaint_forms = 2
+
 pub type Move =
   | send(Relative, Paper)  // Takes a number, or changes the paper on one for the same window.
   | leave(Relative)
@@ -21,6 +25,7 @@ pub type IllegalMove =
   | not_in_line(Relative)
   | already_complaining(Relative)
   | complained_today
+  | out_of_forms
 
 pub type Event =
   | joined(Relative, Window, Paper)
@@ -36,11 +41,13 @@ pub type Event =
 
 pub data News { hour: Hour, event: Event }
 
+data Complaint { family: Family, day: Int }
+
 pub type Office {
   pub readonly now: Hour = 0,
   pub readonly lines: Lines = Lines(),
   pub readonly households: [Household; family_count] = [Household(); family_count],
-  complaint_days: [Int?; family_count] = [none; family_count],
+  complaints: List<Complaint> = [],
   news: List<News> = [],
 }
 
@@ -52,8 +59,14 @@ pub fn Office.winner(self) -> Family? {
   Family.all.first_where(family => @household(family).folder.expiry(:permit) is not none)
 }
 
-pub fn Office.may_complain(self, family: Family) -> Bool {
-  @complaint_days[Int(family)] != clock.day(@now)
+pub fn Office.forms_left(self, family: Family) -> Int {
+  complaint_forms - @complaints.count(complaint => complaint.family == family)
+}
+
+// Why a family can't complain now, if it can't.
+pub fn Office.bar_to_complaint(self, family: Family) -> IllegalMove? {
+  if @forms_left(family) == 0 { return :out_of_forms }
+  if @complaints.has(Complaint { family, day: clock.day(@now) }) { :complained_today } else { none }
 }
 
 // What has happened since the last call.
@@ -109,7 +122,7 @@ fn Office.leave(edit self, relative: Relative) {
 }
 
 fn Office.complain(edit self, relative: Relative, window: Window) {
-  if not @may_complain(relative.family) { fail IllegalMove.complained_today }
+  if @bar_to_complaint(relative.family) is some(bar) { fail bar }
   if @waiting_at(relative, window) is some(at) {
     if @lines.tickets[at].has_complaint { fail IllegalMove.already_complaining(relative) }
     @lines.add_complaint(at)
@@ -118,7 +131,7 @@ fn Office.complain(edit self, relative: Relative, window: Window) {
     @lines.add_complaint(@lines.tickets.size - 1)
   }
 
-  @complaint_days[Int(relative.family)] = clock.day(@now)
+  @complaints.push(Complaint { family: relative.family, day: clock.day(@now) })
   @announce(:complained(relative, window))
 }
 

@@ -64,7 +64,7 @@ test "changing the paper keeps the place" {
   expect office.run_until(1) == [(0, :paid(:gran, :address))]
 }
 
-test "a complaint slows those behind it, and a family gets one a day" {
+test "a complaint slows those behind it, and a family gets one a day, and two in all" {
   var office = Office()
   office.play(:send(:bea, :photo))
   office.play(:send(:gran, :photo))
@@ -80,6 +80,8 @@ test "a complaint slows those behind it, and a family gets one a day" {
 
   office.play(:complain(:otto, :zoning))
   expect office.run_until(14).has((14, :dismissed(:otto, :zoning)))
+  _ = office.run_until(16)
+  expect office.play(:complain(:otto, :zoning)) fails :out_of_forms
 }
 
 test "illegal moves are refused" {

@@ -1,7 +1,9 @@
 // A computer family's turn.
+import ./lines { Ticket }
 import ./office { Move, Office }
 import ./people { Family }
-import ./planner { departures, errands, make_plan }
+import ./plan { Plan }
+import ./planner { departures, errands, is_committed, make_plan }
 
 // The moves that a family's best plan calls for in this hour.
 pub fn scheduled_moves(office: Office, family: Family) -> List<Move> {
@@ -17,6 +19,66 @@ pub fn scheduled_moves(office: Office, family: Family) -> List<Move> {
 
 pub fn take_turn(edit office: Office, family: Family) {
   for move in scheduled_moves(office, family) { play(edit office, move) }
+  if best_complaint(office, family) is some(move) { play(edit office, move) }
+}
+
+// How far behind them the player can be, in hours, and still be thought worth a complaint.
+table grudge(family: Family) -> Int {
+  :crabb          => 3
+  :pruitt or :you => 0
+}
+
+// The complaint that sets the player back furthest, net of what it costs this family. It's judged
+// by planning for both of them, as if the complaint had been made.
+fn best_complaint(office: Office, family: Family) -> Move? {
+  if office.bar_to_complaint(family) is not none { return none }
+  players_plan = make_plan(office, :you)
+  players_finish = try players_plan.finish()
+  own_finish = try make_plan(office, family).finish()
+  if players_finish > own_finish + grudge(family) { return none }
+
+  var best: Move? = none, best_gain = 0
+  for move in possible_complaints(office, family, players_plan) {
+    var after = copy office
+    play(edit after, move)
+    harm = (make_plan(after, :you).finish() else continue) - players_finish
+    if harm <= 0 { continue }
+    cost = (make_plan(after, family).finish() else continue) - own_finish
+    if harm - cost > best_gain {
+      best = move
+      best_gain = harm - cost
+    }
+  }
+
+  best
+}
+
+// A relative who's waiting ahead of the player can add a complaint. One who's free can take a
+// number where the player is about to.
+fn possible_complaints(office: Office, family: Family, players_plan: Plan) -> List<Move> {
+  var moves = List<Move>()
+  for relative in family.relatives() {
+    if office.lines.ticket_of(relative) is some(ticket)
+        and not is_committed(ticket)
+        and is_ahead_of_player(office, ticket) {
+      moves.push(:complain(relative, ticket.window))
+    }
+  }
+
+  spare = family.relatives().first_where(relative => office.lines.find(relative) is none)
+    else return moves
+  for step in players_plan.steps {
+    if step.joins is some(hour) and hour <= office.now + 1 {
+      moves.push_unique(:complain(spare, step.paper.window))
+    }
+  }
+
+  moves
+}
+
+fn is_ahead_of_player(office: Office, ticket: Ticket) -> Bool {
+  office.lines.at(ticket.window)
+    .any(other => other.number > ticket.number and other.holder?.family == Family.you)
 }
 
 fn play(edit office: Office, move: Move) {

@@ -25,13 +25,14 @@ const help = """
                          who's already in that line just asks for the new paper
     leave WHO            give up a place in line
     complain WHO         make that visit {complaint_hours}h longer, to hold up whoever is behind
-    complain WHO WINDOW  take a number just to complain. You get one complaint a day
+    complain WHO WINDOW  take a number just to complain
     wait, or just Enter  let an hour pass
     wait N               let N hours pass, or fewer if there's news for you
     look, help, quit
 
   You can take a number with no papers at all. But when it's called, you need
   the fee and a valid copy of everything under NEEDS. You keep what you show.
+  A complaint uses up a form, and you may make only one a day.
   The office is open 9:00 to 17:00. Overnight, lines stay and papers don't age.
   """
 
