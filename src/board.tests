@@ -8,35 +8,36 @@ test "the board shows lines, papers and relatives" {
   office.play(:complain(:ada, :records))
   office.pass_hour()
   office.pass_hour()
-  office.play(:send(:kid, :id))
+  office.play(:send(:kid, :tax))
   office.play(:send(:gran, :sidewalk))
   office.pass_hour()
   expect draw(office) == """
     === Mon 12:00 =================================================================
     PHOTOS   Mr. Flash, 1h each, AT LUNCH 12-13    next opening Mon 13:00
     RECORDS  Mrs. Dewey, 2h each, lunch 13-14      next opening Tue 12:00
-      < [#4 stranger] < #5 Ada Pruitt: address +COMPLAINT < #6 KID: id
+      < [#4 stranger] < #5 Ada Pruitt: address +COMPLAINT < #6 KID: tax
     HEALTH   Dr. Pith, 2h each, AT LUNCH 11-13     next opening Mon 13:00
     ZONING   Mr. Sloe, 3h each, AT LUNCH 12-13     next opening Mon 15:00
       < [#7 GRAN: sidewalk]
     PERMITS  Ms. Finch, 1h each, lunch 13-15       next opening Mon 12:00
 
-    PAPER     AT       FEE  LASTS  NEEDS                 YOURS EXPIRES
-    photo     Photos   $2   6h                           Mon 16:00 (4h)
-    address   Records  $2   12h                          Tue 15:00 (11h)
-    id        Records  $4   14h    photo address         -
-    sidewalk  Zoning   $4   12h    address               -
-    recipe    Health   $2   10h                          -
-    sign      Permits  $3   6h     id sidewalk           -
-    lemons    Health   $3   5h     id recipe             -
-    permit    Permits  $6          sidewalk sign lemons  -
+    PAPER     AT       FEE  LASTS  NEEDS            YOURS EXPIRES
+    photo     Photos   $2   6h                      Mon 16:00 (4h)
+    address   Records  $2   12h                     Tue 15:00 (11h)
+    recipe    Health   $2   10h                     -
+    id        Photos   $3   14h    photo address    -
+    sidewalk  Zoning   $4   12h    address          -
+    tax       Records  $2   8h     id               -
+    sign      Permits  $3   6h     id sidewalk      -
+    lemons    Health   $3   5h     id recipe        -
+    permit    Permits  $5          tax sign lemons  -
     Crabbs   $20  photo (5h)
     Pruitts  $22  no valid papers
 
     You have $14 and 2 complaint forms.
       GRAN  is at the Zoning window: sidewalk stamped Mon 15:00
       UNCLE is free
-      KID   holds #6 at Records: called Tue 10:00, BUT with an expired photo
+      KID   holds #6 at Records: called Tue 10:00, BUT with no id yet
     """
 }
 
@@ -47,6 +48,14 @@ test "a relative's status counts papers that are on the way" {
   expect status(office, :gran) == "holds #2 at Zoning: called Mon 13:00, BUT with no address yet"
   office.play(:send(:uncle, :address))
   expect status(office, :gran) == "holds #2 at Zoning: called Mon 13:00, sidewalk stamped Mon 16:00"
+}
+
+test "a relative's status warns of a paper that won't last" {
+  var office = Office()
+  office.play(:send(:gran, :photo))
+  for _ in 0..5 { office.admit_stranger(:photos) }
+  office.play(:send(:kid, :id))
+  expect status(office, :kid) == "holds #7 at Photos: called Mon 16:00, BUT with an expired photo"
 }
 
 test "a long line wraps" {

@@ -58,7 +58,7 @@ test "a refusal takes an hour and costs nothing" {
 
 test "changing the paper keeps the place" {
   var office = Office()
-  office.play(:send(:gran, :id))
+  office.play(:send(:gran, :tax))
   office.play(:send(:bea, :address))
   office.play(:send(:gran, :address))
   expect office.run_until(1) == [(0, :paid(:gran, :address))]

@@ -6,12 +6,13 @@ import ./windows { Window }
 pub table Paper | title: Str              | window: Window | fee: Int | lifetime: Int {
   photo         | "Passport Photo"        | :photos        | 2        | 6
   address       | "Proof of Address"      | :records       | 2        | 12
-  id            | "Vendor ID"             | :records       | 4        | 14
-  sidewalk      | "Sidewalk Easement"     | :zoning        | 4        | 12
   recipe        | "Recipe Disclosure"     | :health        | 2        | 10
+  id            | "Vendor ID"             | :photos        | 3        | 14
+  sidewalk      | "Sidewalk Easement"     | :zoning        | 4        | 12
+  tax           | "Tax Number"            | :records       | 2        | 8
   sign          | "Sign Approval"         | :permits       | 3        | 6
   lemons        | "Lemon Inspection"      | :health        | 3        | 5
-  permit        | "Lemonade Stand Permit" | :permits       | 6        | 40
+  permit        | "Lemonade Stand Permit" | :permits       | 5        | 40
 }
 
 pub const paper_count = Paper.all.size
@@ -21,9 +22,10 @@ pub table needs(paper: Paper) -> [Paper] {
   :photo or :address or :recipe => []
   :id                           => [:photo, :address]
   :sidewalk                     => [:address]
+  :tax                          => [:id]
   :sign                         => [:id, :sidewalk]
   :lemons                       => [:id, :recipe]
-  :permit                       => [:sidewalk, :sign, :lemons]
+  :permit                       => [:tax, :sign, :lemons]
 }
 
 // The first hour at which a paper with this stamp is no longer accepted.

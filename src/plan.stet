@@ -47,12 +47,12 @@ test "a paper is worth buying if it lasts until its last use" {
   plan = Plan {
     steps: [
       Step { paper: :sign, relative: :bea, joins: none, called: 18, stamped: 19 },
-      Step { paper: :permit, relative: :zed, joins: 22, called: 22, stamped: 23 },
+      Step { paper: :lemons, relative: :zed, joins: 22, called: 22, stamped: 24 },
     ],
   }
 
   stamped = each(0..30)
-  expect plan.is_worth_buying(:sidewalk, stamped) == (11 <= stamped <= 22)
+  expect plan.is_worth_buying(:id, stamped) == (9 <= stamped <= 22)
   expect not plan.is_worth_buying(:photo, stamped)
-  expect not Plan {}.is_worth_buying(:sidewalk, stamped)
+  expect not Plan {}.is_worth_buying(:id, stamped)
 }

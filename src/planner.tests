@@ -47,7 +47,7 @@ test "a paper is renewed only if it won't last" {
 
 test "a place is kept for another paper, or given up if it would come too soon" {
   var office = Office()
-  office.play(:send(:bea, :id))
+  office.play(:send(:bea, :tax))
   office.play(:send(:otto, :permit))
   plan = make_plan(office, :crabb)
   expect departures(office, :crabb, plan) == [:leave(:otto)]
