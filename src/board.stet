@@ -1,6 +1,7 @@
 // Draws the office: the lines, everybody's papers, and how things stand for your relatives.
 import unicode
 import ./clock { Hour, date }
+import ./household { daily_allowance }
 import ./lines { Ticket }
 import ./office { Office }
 import ./papers { Folder, Paper, needs }
@@ -110,6 +111,8 @@ pub fn status(office: Office, relative: Relative) -> Text {
   paper = ticket.paper else return "{waiting}, free {ends}"
   folder = expected_folder(office, relative.family, call)
   match folder.first_lacking(paper, call) {
+    none if expected_money(office, relative.family, call) < paper.fee =>
+      "{waiting}, BUT short of the ${paper.fee} fee"
     none => "{waiting}, {paper.name} stamped {ends}"
     some(need) if folder.expiry(need) is none => "{waiting}, BUT with no {need.name} yet"
     some(need) => "{waiting}, BUT with an expired {need.name}"
@@ -126,4 +129,18 @@ fn expected_folder(office: Office, family: Family, hour: Hour) -> Folder {
   }
 
   folder
+}
+
+// A family's money at a later hour, if it pays for the papers that are called before then.
+fn expected_money(office: Office, family: Family, hour: Hour) -> Int {
+  mornings = clock.day(hour) - clock.day(office.now)
+  var money = office.household(family).money + mornings * daily_allowance
+  for ticket in office.lines.tickets {
+    if ticket.holder?.family != family or ticket.visit is not none { continue }
+    if ticket.paper is some(paper) and office.lines.expected_call(ticket, office.now) < hour {
+      money -= paper.fee
+    }
+  }
+
+  money
 }

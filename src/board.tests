@@ -58,6 +58,28 @@ test "a relative's status warns of a paper that won't last" {
   expect status(office, :kid) == "holds #7 at Photos: called Mon 16:00, BUT with an expired photo"
 }
 
+test "a relative's status warns of a fee that can't be paid" {
+  var office = Office()
+
+  while office.household(:you).money > 2 {
+    for (who, paper) in [(Relative.gran, Paper.photo), (:uncle, :address), (:kid, :recipe)] {
+      if office.lines.find(who) is none { office.play(:send(who, paper)) }
+    }
+
+    office.pass_hour()
+  }
+
+  office.play(:send(:kid, :recipe))  // This takes the last $2.
+  office.admit_stranger(:photos)
+  office.play(:send(:gran, :photo))
+  expect status(office, :gran).ends_with("called Mon 16:00, BUT short of the $2 fee")
+
+  office.play(:leave(:gran))
+  office.admit_stranger(:photos)
+  office.play(:send(:gran, :photo))
+  expect status(office, :gran).ends_with("called Tue 9:00, photo stamped Tue 10:00")
+}
+
 test "a long line wraps" {
   var office = Office()
   for relative in Relative.all { office.play(:send(relative, :sidewalk)) }
