@@ -11,6 +11,8 @@ pub type Command =
   | complain(Relative, Window?)
   | wait(Hours)
   | look
+  | plans
+  | hint
   | help
   | quit
 
@@ -33,6 +35,8 @@ pub fn parse(line: Str) -> Command {
     [] | ["wait"] => :wait(1)
     ["wait", hours] => :wait(parse_hours(hours))
     ["look"] => :look
+    ["plans"] => :plans
+    ["hint"] => :hint
     ["help"] => :help
     ["quit"] => :quit
     ["send", who, paper] => :send(parse_relative(who), parse_paper(paper))

@@ -1,8 +1,10 @@
 // The conversation with the player: a line comes in, and text goes out.
+import ./advice
 import ./board
 import ./clock { date }
 import ./commands { BadCommand, Command }
 import ./game { Game }
+import ./household { daily_allowance }
 import ./lines { complaint_hours }
 import ./narration
 import ./office { Event, IllegalMove, Move }
@@ -16,7 +18,8 @@ const welcome = """
   The first family to get the permit has it. The permit takes other papers,
   which take other papers, and all of them expire.
 
-  Try "gran address" to put Gran in line, Enter to let an hour pass, or "help".
+  Type "gran address" to put Gran in line, and Enter alone to let an hour pass.
+  There's also "help", and "hint".
   """
 
 const help = """
@@ -28,12 +31,15 @@ const help = """
     complain WHO WINDOW  take a number just to complain
     wait, or just Enter  let an hour pass
     wait N               let N hours pass, or fewer if there's news for you
+    plans                peek at the rivals' schedules
+    hint                 ask what a rival would do in your place
     look, help, quit
 
   You can take a number with no papers at all. But when it's called, you need
   the fee and a valid copy of everything under NEEDS. You keep what you show.
   A complaint uses up a form, and you may make only one a day.
-  The office is open 9:00 to 17:00. Overnight, lines stay and papers don't age.
+  The office is open 9:00 to 17:00. Overnight, lines stay and papers don't age,
+  and each morning brings ${daily_allowance}. The families take turns to move first in an hour.
   """
 
 pub type Session { game: Game, pub readonly is_over: Bool = false }
@@ -58,6 +64,8 @@ fn Session.obey(edit self, command: Command) -> Text {
     :complain(who, window) => @order(who, :complain(who, window else @window_of(who)))
     :wait(hours) => @wait(hours)
     :look => board.draw(@game.office)
+    :plans => advice.rival_plans(@game.office)
+    :hint => advice.hint(@game.office)
     :help => help
     :quit => {
       @is_over = true

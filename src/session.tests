@@ -23,3 +23,29 @@ test "any line gets an answer" (lines: List<Text>) {
     if not session.is_over { expect not session.respond(line).is_blank() }
   }
 }
+
+// Types in whatever the hints say, and returns the last answer.
+fn play_by_hints(seed: u64) -> Text {
+  var session = Session(seed), answer = ""
+  while not session.is_over {
+    expect session.game.office.now < 80
+    hint = session.respond("hint")
+    for command in hint.trim_prefix("Gran suggests: ").split(',') {
+      answer = session.respond(command)
+      expect not answer.contains("BUT") or command.trim() == "wait"
+    }
+  }
+
+  answer
+}
+
+test "following the hints wins some games, and loses some to each rival" {
+  set_time_limit(120s)
+  var endings = List<Text>()
+  for seed in 0..20 { endings.push(play_by_hints(u64(seed))) }
+  for family in Family.all {
+    won = endings.filter(ending => ending.contains("The {family.surname}s open their stand"))
+    expect not won.is_empty()
+    expect won.all(ending => ending.ends_with("You win!") == (family == :you))
+  }
+}
