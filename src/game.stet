@@ -27,6 +27,11 @@ pub fn Game.take_news(edit self) -> List<News> { @office.take_news() }
 
 // Runs the game up to the player's turn in the next hour.
 pub fn Game.end_turn(edit self) {
+  // No rival gets to a window without a plan, which would let it pay for anything.
+  claim before Office.pass_hour(settled) {
+    every family: Family { family == :you or settled.household(family).plan is not none }
+  }
+
   (_, after) = rivals_around_player(@office.now % family_count)
   for family in after { rival.take_turn(edit @office, family) }
 

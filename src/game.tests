@@ -1,3 +1,4 @@
+import ./household { Refusal }
 import ./office { Event }
 import ./papers { Paper, needs }
 import ./people { Relative }
@@ -9,6 +10,7 @@ type Auditor {
   paid_for: Map<Relative, Paper> = Map(),
   expiries: Map<(Family, Paper), Int> = Map(),
   money: [Int; 3] = [22; 3],
+  refusals: List<Refusal> = [],
 }
 
 fn Auditor.hear(edit self, news: News) {
@@ -30,7 +32,17 @@ fn Auditor.hear(edit self, news: News) {
       @money[Int(who.family)] -= paper.fee
       expect @money[Int(who.family)] >= 0
     }
-    :turned_away(who, paper, _) => @call(who, paper.window)
+    :turned_away(who, paper, refusal) => {
+      @call(who, paper.window)
+      @refusals.push(refusal)
+      match refusal {
+        :missing(need) => expect not @expiries.has((who.family, need))
+        :expired(need) =>
+          expect @expiries.get((who.family, need)) is some(expiry) and expiry <= news.hour
+        :cannot_pay => expect @money[Int(who.family)] < paper.fee
+        :unwanted => expect who.family != :you
+      }
+    }
     :stamped(who, paper) => {
       expect @paid_for.swap_remove(who) == paper
       @expiries[(who.family, paper)] = news.hour + paper.lifetime
@@ -59,9 +71,17 @@ fn Auditor.call(edit self, who: Relative, window: Window) {
 
 // Ends the player's turn, and audits all that follows.
 fn Auditor.watch_hour(edit self, edit game: Game) {
+  for news in game.take_news() { @hear(news) }
   game.end_turn()
   for news in game.take_news() {
     @hear(news)
+    if news.event is :joined(who, _, _)
+        | :changed_paper(who, _)
+        | :left(who, _)
+        | :complained(who, _) {
+      expect who.family != :you
+    }
+
     if news.event is :paid(who, paper) and who.family != :you and paper != :permit {
       plan = game.office.household(who.family).plan else panic("a rival paid with no plan")
       stamped = game.office.lines.ticket_of(who)?.visit?.ends else game.office.now
@@ -100,6 +120,32 @@ test "whatever the player does, the rules hold and somebody opens" (
     expect game.office.now < deadline
     auditor.watch_hour(edit game)
   }
+}
+
+// Generated lists of choices are mostly short, so this plays long games with a careless player.
+test "the rules hold through every kind of refusal" {
+  set_time_limit(120s)
+  var refusals = List<Refusal>(), rng = random.new(0)
+  for seed in 0..20 {
+    var game = Game(u64(seed)), auditor = Auditor {}
+    while game.office.winner() is none {
+      expect game.office.now < 200
+      for move in rival.scheduled_moves(game.office, :you) { game.play(move) }
+      for who in Family.you.relatives() {
+        paper = Paper.all[rng.below(Paper.all.size)]
+        move: Move = if rng.chance(0.05) { :complain(who, paper.window) } else { :send(who, paper) }
+        game.play(move) catch _ {}
+      }
+
+      auditor.watch_hour(edit game)
+    }
+
+    refusals.append(auditor.refusals)
+  }
+
+  expect refusals.any(refusal => refusal is :missing(_))
+  expect refusals.any(refusal => refusal is :expired(_))
+  expect refusals.has(:cannot_pay) and refusals.has(:unwanted)
 }
 
 fn players_own(who: Relative) -> Relative { Family.you.relatives()[Int(who) % 3] }

@@ -9,3 +9,17 @@ grep -q 'GRAN gets a stamp: \[PASSPORT PHOTO' out
 { head -c 10000000 /dev/zero | tr '\0' '\377'; printf '\nquit\n'; } | "$PROGRAM" > out
 grep -q "I don't know that command" out
 grep -q 'You go home' out
+
+# A player who only waits, for however long, sees a rival open.
+yes 'wait 9223372036854775807' | head -n 100 | "$PROGRAM" --seed 2 > out
+grep -q 'OPEN FOR BUSINESS' out
+tail -n 1 out | grep -q 'You lose'
+
+# An answer arrives while the input is still open.
+mkfifo input answers
+timeout 60 "$PROGRAM" --seed 1 < input > answers &
+exec 3> input 4< answers
+echo hint >&3
+grep -q 'Gran suggests' <&4
+exec 3>&-
+wait $!
