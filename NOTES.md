@@ -21,3 +21,25 @@ SPEC.md is a short brief, so these were decided here.
 5. A family pays only the listed fee, only for a paper that's approved, and never goes into debt.
 6. Rivals move by the same rules as I do.
 7. The game goes on until somebody opens for business, and somebody does even if I only wait.
+
+## Other rules that a player would notice
+
+- The office is open from 9:00 to 17:00, Monday to Friday. Lines stay overnight, and papers only
+  age in office hours.
+- A family starts with $22, and gets $5 each morning. It pays when its number is called.
+- Papers belong to the whole family, and are shown and not handed over. A new copy replaces the
+  old one when it's stamped.
+- A visit gets one paper. A refusal costs no money, but takes the clerk an hour, and the place is
+  lost. So does a rival's change of mind at the window.
+- Lunch stops a clerk from calling numbers, and interrupts a visit that has begun.
+- Nobody can leave, change their paper or add a complaint once their number is called.
+- A family has two complaint forms for the game, and may use one a day. A form is spent even if its
+  holder leaves the line. A bare complaint takes an ordinary visit plus the 2 hours.
+- The families take turns to move first in an hour, and you're first in the opening hour.
+- Strangers join lines at random, but not a line that already has three people in it.
+- Rivals see your papers and your places. They only aim complaints at you, and only when they
+  reckon that it delays you more than them. The Pruitts do so if you're level with them or ahead,
+  and the Crabbs even if you're up to 3 hours behind.
+- `wait N` stops early when one of your visits ends, a paper of yours expires, or a rival complains.
+- Forecasts assume that everybody ahead stays and gets a full visit, and that nobody complains.
+- Commands ignore case, and `send` may come before `gran address`. The end of input ends the game.

@@ -2,7 +2,8 @@
 import ./clock { Hour }
 import ./windows { Window }
 
-// `lifetime` is in office hours from the stamp. Each paper is listed after those that it needs.
+// `lifetime` is in office hours from the stamp. The permit's never matters, since it ends the
+// game. Each paper is listed after those that it needs.
 pub table Paper | title: Str              | window: Window | fee: Int | lifetime: Int {
   photo         | "Passport Photo"        | :photos        | 2        | 6
   address       | "Proof of Address"      | :records       | 2        | 12

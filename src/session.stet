@@ -14,9 +14,9 @@ import ./windows { Window }
 const welcome = """
   PLEASE TAKE A NUMBER
 
-  You, the Crabbs and the Pruitts all want the same corner for a lemonade stand.
-  The first family to get the permit has it. The permit takes other papers,
-  which take other papers, and all of them expire.
+  You are the Lemmons. You, the Crabbs and the Pruitts all want the same corner
+  for a lemonade stand, and the first family to get the permit has it. The
+  permit takes other papers, which take other papers, and all of them expire.
 
   Type "gran address" to put Gran in line, and Enter alone to let an hour pass.
   There's also "help", and "hint".
