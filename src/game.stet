@@ -25,11 +25,24 @@ pub fn Game.play(edit self, move: Move) { @office.play(move) }
 
 pub fn Game.take_news(edit self) -> List<News> { @office.take_news() }
 
+// Whether a family's plan is one that the planner made for it, from the office as it stands.
+spec fn has_fresh_plan(office: Office, family: Family) -> Bool {
+  any planner.make_plan(seen, planned_for) returned plan {
+    planned_for == family
+      and office.household(family).plan == plan
+      and seen.now == office.now
+      and seen.lines == office.lines
+      and seen.household(family).money == office.household(family).money
+      and seen.household(family).folder == office.household(family).folder
+  }
+}
+
 // Runs the game up to the player's turn in the next hour.
 pub fn Game.end_turn(edit self) {
-  // No rival gets to a window without a plan, which would let it pay for anything.
+  // No rival gets to a window without a plan, which would let it pay for anything, or with a plan
+  // that was made before the last move.
   claim before Office.pass_hour(settled) {
-    every family: Family { family == :you or settled.household(family).plan is not none }
+    every family: Family { family == :you or has_fresh_plan(settled, family) }
   }
 
   (_, after) = rivals_around_player(@office.now % family_count)

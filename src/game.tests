@@ -154,3 +154,29 @@ test "the families take turns to go first" {
   firsts = [0, 1, 2].map(turn => rivals_around_player(turn).0.first() else Family.you)
   expect firsts == [:you, :crabb, :pruitt]
 }
+
+// The move that a piece of news reports, if it reports one.
+fn move_in(event: Event) -> Move? {
+  match event {
+    :joined(who, _, paper) | :changed_paper(who, paper) => :send(who, paper)
+    :left(who, _) => :leave(who)
+    :complained(who, window) => :complain(who, window)
+    else => none
+  }
+}
+
+test "a rival pays by the plan that it would make once everybody has moved" {
+  var game = Game(u64(each(0..3)))
+  while game.office.winner() is none {
+    _ = game.take_news()
+    var settled = copy game.office
+    game.end_turn()
+    for news in game.take_news() {
+      if news.hour == settled.now and move_in(news.event) is some(move) { settled.play(move) }
+    }
+
+    for family in rivals {
+      expect game.office.household(family).plan == planner.make_plan(settled, family)
+    }
+  }
+}
