@@ -37,12 +37,43 @@ spec fn has_fresh_plan(office: Office, family: Family) -> Bool {
   }
 }
 
+// The player is first in the opening hour, and whoever is first in one hour is last in the next.
+spec fn follows(family: Family, other: Family, hour: Int) -> Bool {
+  (Int(family) - hour).floor_mod(family_count) > (Int(other) - hour).floor_mod(family_count)
+}
+
+spec fn has_moved(family: Family, hour: Int) -> Bool {
+  any rival.take_turn(office, mover) returned _ { mover == family and office.now == hour }
+}
+
 // Runs the game up to the player's turn in the next hour.
 pub fn Game.end_turn(edit self) {
   // No rival gets to a window without a plan, which would let it pay for anything, or with a plan
   // that was made before the last move.
   claim before Office.pass_hour(settled) {
     every family: Family { family == :you or has_fresh_plan(settled, family) }
+  }
+
+  // The rivals who follow the player move before the hour passes, and those who lead in the next
+  // hour move after it. Each gets its turn, in order, and only one.
+  spec hour = (old @office).now
+  claim Office.pass_hour.calls.size == 1
+  claim before rival.take_turn(office, family) {
+    if office.now == hour { follows(family, :you, hour) } else { follows(:you, family, office.now) }
+  }
+
+  claim before rival.take_turn(office, family) {
+    every rival.take_turn(earlier, other) returned _ {
+      earlier.now < office.now or follows(family, other, office.now)
+    }
+  }
+
+  claim every family: Family {
+    if follows(family, :you, hour) { has_moved(family, hour) }
+  }
+
+  claim every family: Family {
+    if follows(:you, family, hour + 1) and @office.winner() is none { has_moved(family, hour + 1) }
   }
 
   (_, after) = rivals_around_player(@office.now % family_count)

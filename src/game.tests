@@ -150,9 +150,15 @@ test "the rules hold through every kind of refusal" {
 
 fn players_own(who: Relative) -> Relative { Family.you.relatives()[Int(who) % 3] }
 
-test "the families take turns to go first" {
-  firsts = [0, 1, 2].map(turn => rivals_around_player(turn).0.first() else Family.you)
-  expect firsts == [:you, :crabb, :pruitt]
+fn order_of_play(turn: Int) -> List<Family> {
+  (before, after) = rivals_around_player(turn)
+  copy before + [Family.you] + after
+}
+
+test "each family moves once an hour, and they take turns to go first" {
+  expect order_of_play(0) == [:you, :crabb, :pruitt]
+  expect order_of_play(1) == [:crabb, :pruitt, :you]
+  expect order_of_play(2) == [:pruitt, :you, :crabb]
 }
 
 // The move that a piece of news reports, if it reports one.

@@ -137,6 +137,8 @@ fn Office.complain(edit self, relative: Relative, window: Window) {
 
 // Each free clerk calls a number, an hour goes by, and the visits that are due come to an end.
 pub fn Office.pass_hour(edit self) {
+  claim @now == old @now + 1
+
   for window in Window.all { @call_next(window) }
   @now += 1
   for window in Window.all { @end_visit(window) }

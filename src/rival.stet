@@ -18,6 +18,8 @@ pub fn scheduled_moves(office: Office, family: Family) -> List<Move> {
 }
 
 pub fn take_turn(edit office: Office, family: Family) {
+  claim office.now == old office.now
+
   for move in scheduled_moves(office, family) { play(edit office, move) }
   if best_complaint(office, family) is some(move) { play(edit office, move) }
 }
