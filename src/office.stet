@@ -19,6 +19,12 @@ pub type Move =
   | leave(Relative)
   | complain(Relative, Window)  // Takes a number, or adds to one for the same window.
 
+pub spec fn mover(move: Move) -> Relative {
+  match move {
+    :send(relative, _) | :leave(relative) | :complain(relative, _) => relative
+  }
+}
+
 pub type IllegalMove =
   | in_another_line(Relative, Window)
   | at_the_window(Relative)
@@ -78,7 +84,14 @@ pub fn Office.adopt(edit self, family: Family, take plan: Plan) {
   @households[Int(family)].adopt(plan)
 }
 
-pub fn Office.admit_stranger(edit self, window: Window) { @lines.join(window, none, none) }
+pub fn Office.admit_stranger(edit self, window: Window) {
+  claim identical(self, Office { ..old self, lines: @lines })
+  claim @lines.tickets
+    == (old @lines).tickets
+      + [Ticket { number: (old @lines).next_number, window, holder: none, paper: none }]
+
+  @lines.join(window, none, none)
+}
 
 // The position of a relative's ticket, which has to be one that's waiting at this window.
 fn Office.waiting_at(self, relative: Relative, window: Window) -> Int? {
@@ -89,12 +102,61 @@ fn Office.waiting_at(self, relative: Relative, window: Window) -> Int? {
   at
 }
 
+spec fn is_same_place(one: Ticket, other: Ticket) -> Bool {
+  one.number == other.number and one.window == other.window and one.holder == other.holder
+}
+
+spec fn is_legal(office: Office, move: Move) -> Bool {
+  held = office.lines.tickets.first_where(ticket => ticket.holder == mover(move))
+  held?.visit is none and match move {
+    :send(_, paper) => held is none or held?.window == paper.window
+    :leave(_) => held is not none
+    :complain(relative, window) => office.bar_to_complaint(relative.family) is none
+      and (held is none or (held?.window == window and held?.has_complaint == false))
+  }
+}
+
+spec fn is_made(lines: Lines, move: Move) -> Bool {
+  match move {
+    :send(relative, paper) => any ticket in lines.tickets {
+      ticket.holder == relative and ticket.window == paper.window and ticket.paper == paper
+    }
+    :leave(relative) => every ticket in lines.tickets { ticket.holder != relative }
+    :complain(relative, window) => any ticket in lines.tickets {
+      ticket.holder == relative and ticket.window == window and ticket.has_complaint
+    }
+  }
+}
+
 pub fn Office.play(edit self, move: Move) {
   claim if fails { identical(self, old self) }
-  claim identical(@households, old @households)
+  claim identical(@households, old @households) and @now == old @now
 
   // No move puts anybody at a window, or swaps the paper that a clerk has approved.
-  claim every ticket in @lines.tickets { ticket.visit is none or (old @lines).tickets.has(ticket) }
+  spec before = (old @lines).tickets
+  claim every ticket in @lines.tickets { ticket.visit is none or before.has(ticket) }
+
+  // A move leaves everybody else's ticket alone, and the mover's too once it's called.
+  claim every ticket in before {
+    if ticket.holder != mover(move) or ticket.visit is not none { @lines.tickets.has(ticket) }
+  }
+
+  claim every ticket in @lines.tickets { ticket.holder == mover(move) or before.has(ticket) }
+
+  // A place is only lost by leaving, and the only way to get one is to take the next number.
+  claim every ticket in before {
+    (any kept in @lines.tickets { is_same_place(kept, ticket) })
+      or (move is :leave(relative) and ticket.holder == relative)
+  }
+
+  claim every ticket in @lines.tickets {
+    (any held in before { is_same_place(ticket, held) })
+      or ticket.number == (old @lines).next_number
+  }
+
+  // A legal move is always allowed, whoever makes it, and has its effect.
+  claim succeeds == is_legal(old self, move)
+  claim if succeeds { is_made(@lines, move) }
 
   match move {
     :send(relative, paper) => @send(relative, paper)

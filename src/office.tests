@@ -99,3 +99,26 @@ test "illegal moves are refused" {
   _ = office.run_until(8)
   expect office.play(:complain(:kid, :zoning)) fails :already_complaining(:kid)
 }
+
+test "every family has its own complaint forms, on the same terms" {
+  var office = Office()
+  family = each(Family.all)
+  [first, second, third] = family.relatives() else panic("a family has three relatives")
+  office.play(:complain(first, :zoning))
+  expect office.play(:complain(second, :zoning)) fails :complained_today
+  _ = office.run_until(7)
+  expect office.play(:complain(second, :zoning)) fails :complained_today
+  _ = office.run_until(8)
+  office.play(:complain(second, :zoning))
+  office.play(:leave(second))  // This doesn't get the form back.
+  _ = office.run_until(16)
+  expect office.play(:complain(third, :zoning)) fails :out_of_forms
+  expect Family.all.all(other => other == family or office.bar_to_complaint(other) is none)
+}
+
+test "changing the paper keeps the complaint" {
+  var office = Office()
+  office.play(:complain(:gran, :photos))
+  office.play(:send(:gran, :photo))
+  expect office.run_until(3) == [(0, :paid(:gran, :photo)), (3, :stamped(:gran, :photo))]
+}
