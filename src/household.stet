@@ -25,7 +25,7 @@ pub spec fn has_valid_papers(folder: Folder, paper: Paper, now: Hour) -> Bool {
   }
 }
 
-pub spec fn is_wanted(plan: Plan?, paper: Paper, stamped: Hour) -> Bool {
+pub spec fn is_wanted(plan: Plan?, paper: Paper, stamped: Int) -> Bool {
   if plan is some(current) {
     paper == :permit or is_used_in_time(current, paper, stamped)
   } else {

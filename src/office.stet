@@ -1,4 +1,5 @@
 // The rules of the office: the moves that any family may make, and what the clerks do each hour.
+import ./clerks { becomes, money_after }
 import ./clock { Hour }
 import ./household { Household, Refusal, has_valid_papers, is_wanted }
 import ./lines { Lines, Ticket, Visit }
@@ -201,7 +202,7 @@ fn Office.complain(edit self, relative: Relative, window: Window) {
 pub fn Office.pass_hour(edit self) {
   claim @now == old @now + 1
 
-  for window in Window.all { @call_next(window) }
+  @call_numbers()
   @now += 1
   for window in Window.all { @end_visit(window) }
 
@@ -214,6 +215,34 @@ pub fn Office.pass_hour(edit self) {
   if clock.time_of_day(@now) == clock.opening_time {
     for edit each_household in @households { each_household.collect_allowance() }
     @announce(:morning)
+  }
+}
+
+// Whether the first so many windows have called their numbers since `start`, and that's all.
+spec fn have_called(start: Office, office: Office, windows: Int) -> Bool {
+  office.now == start.now
+    and office.lines.tickets.size == start.lines.tickets.size
+    and (every at, ticket in start.lines.tickets {
+      if Int(ticket.window) < windows {
+        becomes(start, ticket, office.lines.tickets[at])
+      } else {
+        office.lines.tickets[at] == ticket
+      }
+    })
+    and every family: Family {
+      office.household(family).money == money_after(start, family, windows)
+        and office.household(family).folder == start.household(family).folder
+        and office.household(family).plan == start.household(family).plan
+    }
+}
+
+fn Office.call_numbers(edit self) {
+  claim have_called(old self, self, Window.all.size)
+
+  for done, window in Window.all {
+    invariant have_called(old self, self, done)
+
+    @call_next(window)
   }
 }
 

@@ -18,12 +18,12 @@ pub data Plan { steps: List<Step> = [] }
 // When the stand would open.
 pub fn Plan.finish(self) -> Hour? { @steps.first_where(step => step.paper == :permit)?.stamped }
 
-pub spec fn shows(step: Step, paper: Paper, stamped: Hour) -> Bool {
+pub spec fn shows(step: Step, paper: Paper, stamped: Int) -> Bool {
   needs(step.paper).has(paper) and step.called >= stamped
 }
 
 // Whether the plan has a use for a copy with this stamp, and every such use is before its expiry.
-pub spec fn is_used_in_time(plan: Plan, paper: Paper, stamped: Hour) -> Bool {
+pub spec fn is_used_in_time(plan: Plan, paper: Paper, stamped: Int) -> Bool {
   (any step in plan.steps { shows(step, paper, stamped) }) and every step in plan.steps {
     if shows(step, paper, stamped) { step.called < stamped + paper.lifetime }
   }

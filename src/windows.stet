@@ -19,10 +19,34 @@ pub fn Window.next_open(self, hour: Hour) -> Hour {
   if @is_at_lunch(hour) { hour + (@lunch_ends - clock.time_of_day(hour)) } else { hour }
 }
 
+// The hours of a clerk's lunch that are still to come, or 0 if the clerk is at the desk.
+pub spec fn lunch_left(window: Window, hour: Int) -> Int {
+  on_the_wall = clock.opening_time + hour.floor_mod(clock.hours_per_day)
+  if window.lunch_starts <= on_the_wall < window.lunch_ends {
+    window.lunch_ends - on_the_wall
+  } else {
+    0
+  }
+}
+
+// What `finish` returns, in a form that claims can use, since it can't overflow.
+pub spec fn work_ends(window: Window, start: Int, hours: Int) -> Int {
+  if hours <= 0 { return start }
+  so_far = work_ends(window, start, hours - 1)
+  so_far + lunch_left(window, so_far) + 1
+}
+
 // When the clerk finishes a job that takes `hours` of work. Lunch interrupts any job.
 pub fn Window.finish(self, start: Hour, hours: Int) -> Hour {
+  claim result == work_ends(self, start, hours)
+
   var hour = start
-  for _ in 0..hours { hour = @next_open(hour) + 1 }
+  for done in 0..hours {
+    invariant hour == work_ends(self, start, done)
+
+    hour = @next_open(hour) + 1
+  }
+
   hour
 }
 
