@@ -3,6 +3,7 @@
 import ./household { has_valid_papers, is_wanted }
 import ./lines { Ticket, complaint_hours }
 import ./office { Office }
+import ./papers { Paper }
 import ./people { Family }
 import ./windows { Window, lunch_left, work_ends }
 
@@ -77,5 +78,24 @@ pub spec fn becomes(office: Office, ticket: Ticket, later: Ticket) -> Bool {
       and visit.ends == visit_ends(office, ticket)
   } else {
     later == ticket
+  }
+}
+
+// Whether a ticket's holder is done at the window when the hour ends.
+pub spec fn is_finished(office: Office, ticket: Ticket) -> Bool {
+  if ticket.visit is some(visit) {
+    visit.ends <= office.now + 1
+  } else {
+    is_called(office, ticket) and visit_ends(office, ticket) <= office.now + 1
+  }
+}
+
+// Whether an approved visit for a family's paper is over when the hour ends.
+pub spec fn earns_stamp(office: Office, family: Family, paper: Paper) -> Bool {
+  any ticket in office.lines.tickets {
+    ticket.holder?.family == family
+      and ticket.paper == paper
+      and is_finished(office, ticket)
+      and if ticket.visit is some(visit) { visit.is_approved } else { is_granted(office, ticket) }
   }
 }

@@ -1,7 +1,9 @@
 // The rules of the office: the moves that any family may make, and what the clerks do each hour.
-import ./clerks { becomes, money_after }
+part proofs/office
+
+import ./clerks { becomes, earns_stamp, is_finished, money_after }
 import ./clock { Hour }
-import ./household { Household, Refusal, has_valid_papers, is_wanted }
+import ./household { Household, Refusal, daily_allowance, has_valid_papers, is_wanted }
 import ./lines { Lines, Ticket, Visit }
 import ./papers { Paper }
 import ./people { Family, Relative, family_count }
@@ -200,40 +202,89 @@ fn Office.complain(edit self, relative: Relative, window: Window) {
 
 // Each free clerk calls a number, an hour goes by, and the visits that are due come to an end.
 pub fn Office.pass_hour(edit self) {
-  claim @now == old @now + 1
+  spec start = old self
+  claim @now == start.now + 1
 
-  @call_numbers()
-  @now += 1
-  for window in Window.all { @end_visit(window) }
+  // Only the front of a line is called, and a ticket only goes when its visit is over.
+  claim every ticket in start.lines.tickets {
+    is_finished(start, ticket) or any later in @lines.tickets { becomes(start, ticket, later) }
+  }
 
-  for family in Family.all {
-    for paper in Paper.all {
-      if @household(family).folder.expiry(paper) == @now { @announce(:expired(family, paper)) }
+  claim every later in @lines.tickets {
+    any ticket in start.lines.tickets {
+      becomes(start, ticket, later) and not is_finished(start, ticket)
     }
   }
 
+  // Money only changes by the fees of approved applications, and by the morning's allowance.
+  claim every family: Family {
+    spec allowance = if @now % clock.hours_per_day == 0 { daily_allowance } else { 0 }
+    @household(family).money == money_after(start, family, Window.all.size) + allowance
+      and @household(family).plan == start.household(family).plan
+  }
+
+  // Each approved visit that ends gets its stamp, and there are no other stamps.
+  claim every family: Family {
+    every paper: Paper {
+      stamp_of(self, family, paper)
+        == if earns_stamp(start, family, paper) {
+          some(@now)
+        } else {
+          stamp_of(start, family, paper)
+        }
+    }
+  }
+
+  // The next three say what mustn't happen to a family, without relying on clerks.stet.
+  // Nobody gets a stamp, or the promise of one, on a paper that's missing or expired.
+  claim every family: Family {
+    every paper: Paper {
+      if stamp_of(self, family, paper) != stamp_of(start, family, paper)
+          or is_owed(self, family, paper) {
+        is_owed(start, family, paper)
+          or has_valid_papers(start.household(family).folder, paper, start.now)
+      }
+    }
+  }
+
+  // Nobody goes without a paper that they've paid for.
+  claim every family: Family {
+    every paper: Paper {
+      if is_owed(start, family, paper) {
+        is_owed(self, family, paper) or stamp_of(self, family, paper) == @now
+      }
+    }
+  }
+
+  // Nobody is called or dropped while an earlier number is in their line.
+  claim every ticket in start.lines.tickets {
+    every other in start.lines.tickets {
+      if other.window == ticket.window and other.number < ticket.number {
+        @lines.tickets.has(ticket)
+      }
+    }
+  }
+
+  @call_numbers()
+  @now += 1
+  @end_visits()
+  @announce_expiries()
   if clock.time_of_day(@now) == clock.opening_time {
     for edit each_household in @households { each_household.collect_allowance() }
     @announce(:morning)
   }
 }
 
-// Whether the first so many windows have called their numbers since `start`, and that's all.
-spec fn have_called(start: Office, office: Office, windows: Int) -> Bool {
-  office.now == start.now
-    and office.lines.tickets.size == start.lines.tickets.size
-    and (every at, ticket in start.lines.tickets {
-      if Int(ticket.window) < windows {
-        becomes(start, ticket, office.lines.tickets[at])
-      } else {
-        office.lines.tickets[at] == ticket
-      }
-    })
-    and every family: Family {
-      office.household(family).money == money_after(start, family, windows)
-        and office.household(family).folder == start.household(family).folder
-        and office.household(family).plan == start.household(family).plan
-    }
+spec fn stamp_of(office: Office, family: Family, paper: Paper) -> Hour? {
+  office.household(family).folder.stamps[Int(paper)]
+}
+
+spec fn is_approved(ticket: Ticket) -> Bool { ticket.visit is some(visit) and visit.is_approved }
+
+spec fn is_owed(office: Office, family: Family, paper: Paper) -> Bool {
+  any ticket in office.lines.tickets {
+    is_approved(ticket) and ticket.paper == paper and ticket.holder?.family == family
+  }
 }
 
 fn Office.call_numbers(edit self) {
@@ -245,8 +296,6 @@ fn Office.call_numbers(edit self) {
     @call_next(window)
   }
 }
-
-spec fn is_approved(ticket: Ticket) -> Bool { ticket.visit is some(visit) and visit.is_approved }
 
 fn Office.call_next(edit self, window: Window) {
   // An application is only approved on papers that are valid at this hour.
@@ -292,7 +341,19 @@ fn Office.call_next(edit self, window: Window) {
   @lines.call(window, visit)
 }
 
+fn Office.end_visits(edit self) {
+  claim have_ended(old self, self, 0, Window.all.size)
+
+  for done, window in Window.all {
+    invariant have_ended(old self, self, 0, done)
+
+    @end_visit(window)
+  }
+}
+
 fn Office.end_visit(edit self, window: Window) {
+  claim have_ended(old self, self, Int(window), Int(window) + 1)
+
   // A family only gets a stamp for an application of its own that was approved.
   claim every family: Family {
     every paper: Paper {
@@ -317,5 +378,13 @@ fn Office.end_visit(edit self, window: Window) {
     @announce(:stamped(relative, paper))
   } else {
     @announce(:dismissed(relative, window))
+  }
+}
+
+fn Office.announce_expiries(edit self) {
+  for family in Family.all {
+    for paper in Paper.all {
+      if @household(family).folder.expiry(paper) == @now { @announce(:expired(family, paper)) }
+    }
   }
 }
