@@ -41,6 +41,8 @@ data Outlook {
 
 // The plan has no steps if no order worked.
 pub fn make_plan(office: Office, family: Family) -> Plan {
+  claim every step in result.steps { step.relative.family == family }
+
   outlook = survey(office, family)
   orders.filter_map(order => outlook.schedule(order)).min_by(plan => rank(plan)) else Plan {}
 }
@@ -52,6 +54,8 @@ fn rank(plan: Plan) -> (Int, Int, Int) {
 }
 
 fn survey(office: Office, family: Family) -> Outlook {
+  claim every helper in result.helpers { helper.relative.family == family }
+
   now = office.now
   var coming = Folder {}, helpers = List<Helper>()
   for relative in family.relatives() {
@@ -83,7 +87,15 @@ fn survey(office: Office, family: Family) -> Outlook {
 // Nobody can leave the window, and a rival sees a complaint through.
 pub fn is_committed(ticket: Ticket) -> Bool { ticket.visit is not none or ticket.has_complaint }
 
+spec fn Outlook.has_helper(self, relative: Relative) -> Bool {
+  any helper in @helpers { helper.relative == relative }
+}
+
 fn Outlook.schedule(self, order: [Paper]) -> Plan? {
+  claim if result is some(plan) {
+    every step in plan.steps { @has_helper(step.relative) }
+  }
+
   // For each paper to be bought, the earliest hour to ask for it.
   var not_before: [Hour?; paper_count] = [none; paper_count]
   not_before[Int(Paper.permit)] = @now
@@ -119,6 +131,8 @@ fn Outlook.owns(self, paper: Paper, hour: Hour) -> Bool {
 
 // Drops the renewals that a later repair made unnecessary, and sorts the rest by time.
 fn Outlook.without_waste(self, steps: [Step]) -> List<Step> {
+  claim every step in result { steps.has(step) }
+
   var kept = List<Step>()
   for _, step in reverse steps {
     is_needed =
@@ -137,6 +151,8 @@ fn Outlook.earliest_step(
   steps: [Step],
   booked: Folder,
 ) -> Step {
+  claim @has_helper(result.relative)
+
   var hour = earliest
   loop {
     if not needs(paper).any(need => @is_on_its_way(need, hour, booked))

@@ -1,12 +1,14 @@
 // A computer family's turn.
 import ./lines { Ticket }
-import ./office { Move, Office }
+import ./office { Move, Office, mover }
 import ./people { Family }
 import ./plan { Plan }
 import ./planner { departures, errands, is_committed, make_plan }
 
 // The moves that a family's best plan calls for in this hour.
 pub fn scheduled_moves(office: Office, family: Family) -> List<Move> {
+  claim every move in result { mover(move).family == family }
+
   plan = make_plan(office, family)
   leaving = departures(office, family, plan)
   if leaving.is_empty() { return errands(office, plan) }
@@ -18,7 +20,16 @@ pub fn scheduled_moves(office: Office, family: Family) -> List<Move> {
 }
 
 pub fn take_turn(edit office: Office, family: Family) {
-  claim office.now == old office.now
+  claim office.now == old office.now and identical(office.households, old office.households)
+
+  // A rival only moves its own relatives.
+  claim every ticket in (old office).lines.tickets {
+    ticket.holder?.family == family or office.lines.tickets.has(ticket)
+  }
+
+  claim every ticket in office.lines.tickets {
+    ticket.holder?.family == family or (old office).lines.tickets.has(ticket)
+  }
 
   for move in scheduled_moves(office, family) { play(edit office, move) }
   if best_complaint(office, family) is some(move) { play(edit office, move) }
@@ -33,6 +44,8 @@ table grudge(family: Family) -> Int {
 // The complaint that sets the player back furthest, net of what it costs this family. It's judged
 // by planning for both of them, as if the complaint had been made.
 fn best_complaint(office: Office, family: Family) -> Move? {
+  claim if result is some(move) { mover(move).family == family }
+
   if office.bar_to_complaint(family) is not none { return none }
   players_plan = make_plan(office, :you)
   players_finish = try players_plan.finish()
@@ -58,6 +71,8 @@ fn best_complaint(office: Office, family: Family) -> Move? {
 // A relative who's waiting ahead of the player can add a complaint. One who's free can take a
 // number where the player is about to.
 fn possible_complaints(office: Office, family: Family, players_plan: Plan) -> List<Move> {
+  claim every move in result { mover(move).family == family }
+
   var moves = List<Move>()
   for relative in family.relatives() {
     if office.lines.ticket_of(relative) is some(ticket)

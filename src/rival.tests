@@ -42,3 +42,22 @@ test "a spare relative gets to the player's last window first" {
 
   expect best_complaint(office, :pruitt) == :complain(:ada, :permits)
 }
+
+type Upset = order(Move) | stranger(Window) | hour
+type Upsets = List<Upset> where it.size <= 40
+
+// An illegal move would panic. This reaches lines that the rivals' own plans seldom lead to.
+test "a rival's moves are legal, wherever its relatives stand" (upsets: Upsets) {
+  var office = Office()
+  for upset in upsets {
+    match upset {
+      :order(move) => office.play(move) catch _ {}
+      :stranger(window) => office.admit_stranger(window)
+      :hour => office.pass_hour()
+    }
+  }
+
+  take_turn(edit office, :crabb)
+  take_turn(edit office, :pruitt)
+  expect make_plan(office, :pruitt).finish() is not none
+}
