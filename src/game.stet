@@ -1,6 +1,6 @@
 // The order of play, and the strangers who wander in.
 import random
-import ./office { Move, News, Office }
+import ./office { Move, News, Office, mover }
 import ./people { Family, family_count, rivals }
 import ./planner
 import ./rival
@@ -14,6 +14,13 @@ const daunting_line = 3
 
 // Between calls, it's always the player's turn.
 pub type Game { pub readonly office: Office, rng: random.Rng }
+  // No plan can stop the player from buying a paper.
+  claim @office.household(:you).plan is none
+
+  // Nothing else that the player does takes time, or costs money or papers.
+  claim every method except [end_turn] {
+    @office.now == (old @office).now and identical(@office.households, (old @office).households)
+  }
 
 pub fn Game.new(seed: u64) -> Game {
   var game = Game { office: Office(), rng: random.new(seed) }
@@ -21,7 +28,11 @@ pub fn Game.new(seed: u64) -> Game {
   game
 }
 
-pub fn Game.play(edit self, move: Move) { @office.play(move) }
+pub fn Game.play(edit self, move: Move) {
+  proved require mover(move).family == :you
+
+  @office.play(move)
+}
 
 pub fn Game.take_news(edit self) -> List<News> { @office.take_news() }
 
@@ -44,6 +55,17 @@ spec fn follows(family: Family, other: Family, hour: Int) -> Bool {
 
 spec fn has_moved(family: Family, hour: Int) -> Bool {
   any rival.take_turn(office, mover) returned _ { mover == family and office.now == hour }
+}
+
+spec fn is_undisturbed(before: Office, after: Office) -> Bool {
+  after.now == before.now
+    and (every family: Family {
+      after.household(family).money == before.household(family).money
+        and after.household(family).folder == before.household(family).folder
+    })
+    and every ticket in before.lines.tickets {
+      ticket.holder?.family is :crabb | :pruitt or after.lines.tickets.has(ticket)
+    }
 }
 
 // Runs the game up to the player's turn in the next hour.
@@ -75,6 +97,10 @@ pub fn Game.end_turn(edit self) {
   claim every family: Family {
     if follows(:you, family, hour + 1) and @office.winner() is none { has_moved(family, hour + 1) }
   }
+
+  // Money and papers only change while the hour passes, and so do the player's tickets.
+  claim before Office.pass_hour(settled) { is_undisturbed(old @office, settled) }
+  claim any Office.pass_hour(passed) returned _ { is_undisturbed(passed, @office) }
 
   (_, after) = rivals_around_player(@office.now % family_count)
   for family in after { rival.take_turn(edit @office, family) }

@@ -1,7 +1,25 @@
 // Please Take a Number: reads the player's lines, and prints the session's answers.
 import cli
 import io
+import ./game { Game }
+import ./household { Household }
+import ./lines { Lines }
+import ./office { Office }
+import ./rival
 import ./session { Session }
+
+// The office's rules are proved of `play`, `admit_stranger` and `pass_hour`. These make sure that
+// no other code touches the lines, the money or the papers, and that only `end_turn` passes time.
+claim never uses Lines.join except [Office.play, Office.admit_stranger]
+claim never uses Lines.leave except [Office.play, Office.pass_hour]
+claim never uses Lines.change_paper except [Office.play]
+claim never uses Lines.add_complaint except [Office.play]
+claim never uses Lines.call except [Office.pass_hour]
+claim never uses Household.apply except [Office.pass_hour]
+claim never uses Household.receive except [Office.pass_hour]
+claim never uses Household.collect_allowance except [Office.pass_hour]
+claim never uses Office.pass_hour except [Game.end_turn]
+claim never uses rival.take_turn except [Game.end_turn]
 
 // A seed that's picked for the player is short enough to type again.
 const picked_seeds = 100_000

@@ -7,7 +7,7 @@ import ./game { Game }
 import ./household { daily_allowance }
 import ./lines { complaint_hours }
 import ./narration
-import ./office { Event, IllegalMove, Move }
+import ./office { Event, IllegalMove, Move, mover }
 import ./people { Family, Relative }
 import ./windows { Window }
 
@@ -58,6 +58,10 @@ pub fn Session.respond(edit self, line: Str) -> Text {
 }
 
 fn Session.obey(edit self, command: Command) -> Text {
+  proved require if command is :send(who, _) | :leave(who) | :complain(who, _) {
+    who.family == :you
+  }
+
   match command {
     :send(who, paper) => @order(who, :send(who, paper))
     :leave(who) => @order(who, :leave(who))
@@ -79,6 +83,8 @@ fn Session.window_of(self, who: Relative) -> Window {
 }
 
 fn Session.order(edit self, who: Relative, move: Move) -> Text {
+  proved require mover(move) == who and who.family == :you
+
   @game.play(move)
   _ = @game.take_news()  // The status says the same, and adds the forecast.
   "{who.title} {board.status(@game.office, who)}."
