@@ -70,6 +70,8 @@ spec fn is_undisturbed(before: Office, after: Office) -> Bool {
 
 // Runs the game up to the player's turn in the next hour.
 pub fn Game.end_turn(edit self) {
+  proved require not @office.has_permit()
+
   // No rival gets to a window without a plan, which would let it pay for anything, or with a plan
   // that was made before the last move.
   claim before Office.pass_hour(settled) {
@@ -95,7 +97,7 @@ pub fn Game.end_turn(edit self) {
   }
 
   claim every family: Family {
-    if follows(:you, family, hour + 1) and @office.winner() is none { has_moved(family, hour + 1) }
+    if follows(:you, family, hour + 1) and not @office.has_permit() { has_moved(family, hour + 1) }
   }
 
   // Money and papers only change while the hour passes, and so do the player's tickets.

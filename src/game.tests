@@ -94,7 +94,7 @@ fn Auditor.watch_hour(edit self, edit game: Game) {
   expect game.office.households.map(household => Int(household.money)) == copy @money[..]
 }
 
-// Five days, which is far longer than a game should take.
+// Five days. Fewer than one game in a thousand takes longer.
 const patience = 40
 
 type Choice = order(Move) | follow_plan | wait
@@ -118,6 +118,17 @@ test "whatever the player does, the rules hold and somebody opens" (
   deadline = game.office.now + patience
   while game.office.winner() is none {
     expect game.office.now < deadline
+    auditor.watch_hour(edit game)
+  }
+}
+
+// These are the slowest of the first 10,000 games. Each rival spends both of its forms on a player
+// who never moves.
+test "somebody opens even if the player only waits" {
+  set_time_limit(120s)
+  var game = Game(each(1698, 4763, 6109)), auditor = Auditor {}
+  while game.office.winner() is none {
+    expect game.office.now < 2 * patience
     auditor.watch_hour(edit game)
   }
 }

@@ -64,7 +64,15 @@ pub fn Office.new() -> Office { Office {} }
 
 pub fn Office.household(self, family: Family) -> Household { @households[Int(family)] }
 
+// Whether some family has been given the permit.
+pub spec fn Office.has_permit(self) -> Bool {
+  any family: Family { stamp_of(self, family, :permit) is not none }
+}
+
 pub fn Office.winner(self) -> Family? {
+  claim (result is none) == not @has_permit()
+  claim if result is some(family) { stamp_of(self, family, :permit) is not none }
+
   Family.all.first_where(family => @household(family).folder.expiry(:permit) is not none)
 }
 

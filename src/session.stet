@@ -43,12 +43,19 @@ const help = """
   """
 
 pub type Session { game: Game, pub readonly is_over: Bool = false }
+  // The game stops as soon as somebody opens for business.
+  claim @is_over or not @game.office.has_permit()
 
 pub fn Session.new(seed: u64) -> Session { Session { game: Game(seed) } }
 
 pub fn Session.greeting(self) -> Text { "{welcome}\n\n{board.draw(@game.office)}" }
 
 pub fn Session.respond(edit self, line: Str) -> Text {
+  proved require not @is_over
+
+  // Until somebody opens, the game goes on unless the player quits.
+  claim if @is_over { @game.office.has_permit() or commands.parse returned :quit }
+
   @obey(commands.parse(line)) catch e {
     match e {
       BadCommand(bad) => bad.message
@@ -58,6 +65,7 @@ pub fn Session.respond(edit self, line: Str) -> Text {
 }
 
 fn Session.obey(edit self, command: Command) -> Text {
+  proved require not @is_over
   proved require if command is :send(who, _) | :leave(who) | :complain(who, _) {
     who.family == :you
   }
@@ -91,6 +99,8 @@ fn Session.order(edit self, who: Relative, move: Move) -> Text {
 }
 
 fn Session.wait(edit self, hours: Int) -> Text {
+  proved require not @is_over
+
   var reports = List<Text>()
   for _ in 0..hours {
     @game.end_turn()
