@@ -61,3 +61,66 @@ test "a rival's moves are legal, wherever its relatives stand" (upsets: Upsets) 
   take_turn(edit office, :pruitt)
   expect make_plan(office, :pruitt).finish() is not none
 }
+
+// How many hours later than a family the player is due to open.
+fn players_lag(office: Office, family: Family) -> Int {
+  (make_plan(office, :you).finish() else panic("no plan"))
+    - (make_plan(office, family).finish() else panic("no plan"))
+}
+
+// The most that a complaint could add to the player's lag, among those that delay the player.
+fn best_gain(office: Office, family: Family) -> Int {
+  players_plan = make_plan(office, :you)
+  lag = players_lag(office, family)
+  possible_complaints(office, family, players_plan)
+      .filter_map(move => {
+        var after = copy office
+        play(edit after, move)
+        is_delayed = (try make_plan(after, :you).finish()) > (try players_plan.finish())
+        if is_delayed { players_lag(after, family) - lag } else { none }
+      })
+      .max()
+    else 0
+}
+
+// The office after a rival and the player have each followed their plans for some hours, behind
+// so many strangers at each window.
+fn race(family: Family, crowds: [Int; 5], hours: Int) -> Office {
+  var office = Office()
+  for at, crowd in crowds {
+    for _ in 0..crowd { office.admit_stranger(Window.all[at]) }
+  }
+
+  loop {
+    for racer in [family, Family.you] {
+      for move in scheduled_moves(office, racer) { office.play(move) }
+    }
+
+    if office.now == hours { return office }
+    office.pass_hour()
+  }
+}
+
+test "the Crabbs complain about a player who's up to 3 hours behind, and the Pruitts up to 0" {
+  (family, limit) = each((Family.crabb, 3), (Family.pruitt, 0))
+  (crowds, hours, lag) = each(
+    ([0, 0, 0, 1, 1], 0, 0),
+    ([0, 1, 1, 0, 0], 0, 1),
+    ([0, 0, 0, 1, 1], 4, 3),
+    ([2, 0, 0, 2, 0], 8, 4),
+  )
+
+  office = race(family, crowds, hours)
+  expect players_lag(office, family) == lag and best_gain(office, family) > 0
+  expect (best_complaint(office, family) is not none) == (lag <= limit)
+}
+
+test "a rival makes the complaint that gains it most, and none that costs it as much as you" {
+  crowds = each([0, 0, 0, 0, 0], [0, 1, 2, 2, 2], [2, 0, 1, 1, 1], [2, 0, 2, 2, 1])
+  var office = race(:crabb, crowds, each(0..10))
+  lag = players_lag(office, :crabb)
+  gain = if lag <= 3 { max(best_gain(office, :crabb), 0) } else { 0 }
+  take_turn(edit office, :crabb)
+  expect office.forms_left(:crabb) == if gain > 0 { 1 } else { 2 }
+  expect players_lag(office, :crabb) == lag + gain
+}
