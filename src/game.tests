@@ -197,3 +197,24 @@ test "a rival pays by the plan that it would make once everybody has moved" {
     }
   }
 }
+
+test "strangers join a line until it has three people in it, counting relatives" {
+  var game = Game(u64(each(0..4)))
+  expect game.office.lines.tickets.size == 3
+  game.play(:send(:gran, :permit))
+  for _ in 0..200 { game.admit_stranger() }
+  expect Window.all.all(window => game.office.lines.at(window).size == 3)
+}
+
+test "strangers keep coming during a game, but not every hour" {
+  var game = Game(u64(each(0..3))), arrivals = 0
+  while game.office.winner() is none {
+    first_new = game.office.lines.next_number
+    game.end_turn()
+    arrivals += game.office.lines.tickets.count(
+      ticket => ticket.holder is none and ticket.number >= first_new
+    )
+  }
+
+  expect 0 < arrivals < game.office.now - 1
+}

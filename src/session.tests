@@ -1,3 +1,7 @@
+import ./office { Office }
+import ./papers { Paper }
+import ./people { rivals }
+
 test "orders are answered with a forecast, and mistakes with a reason" {
   var session = Session(1)
   expect session.respond("gran sidewalk").ends_with("BUT with no address yet.")
@@ -15,6 +19,44 @@ test "a long wait stops at news for the player" {
   _ = session.respond("gran photo")
   expect session.respond("wait 1000").contains("GRAN gets a stamp")
   expect session.game.office.household(:you).folder.stamps[0] == session.game.office.now
+}
+
+// Why a long wait should stop after an hour. This goes by the office, and not by its news.
+type Reason = visit_ended | paper_expired | rival_complained
+
+fn reasons_to_stop(before: Office, after: Office) -> List<Reason> {
+  Reason.all.filter(reason => match reason {
+    :visit_ended => Family.you.relatives()
+      .any(who => before.lines.find(who) is not none and after.lines.find(who) is none)
+    :paper_expired =>
+      Paper.all.any(paper => after.household(:you).folder.expiry(paper) == after.now)
+    :rival_complained => rivals.any(family => after.forms_left(family) < before.forms_left(family))
+  })
+}
+
+test "a long wait stops when a visit ends, a paper expires or a rival complains, and not before" {
+  set_time_limit(120s)
+  var sole_reasons = Set<Reason>(), full_waits = 0
+  for seed in 0..4 {
+    var session = Session(u64(seed))
+    for order in ["gran photo", "uncle address", "kid sign"] { _ = session.respond(order) }
+    while not session.is_over {
+      var hourly = copy session.game, reasons = List<Reason>()
+      deadline = hourly.office.now + 3
+      while reasons.is_empty() and hourly.office.now < deadline and hourly.office.winner() is none {
+        before = copy hourly.office
+        hourly.end_turn()
+        reasons = reasons_to_stop(before, hourly.office)
+      }
+
+      _ = session.respond("wait 3")
+      expect session.game.office.now == hourly.office.now
+      if reasons is [reason] and hourly.office.now < deadline { sole_reasons.add(reason) }
+      if reasons.is_empty() and hourly.office.now == deadline { full_waits += 1 }
+    }
+  }
+
+  expect sole_reasons == Set.of(Reason.all) and full_waits > 0
 }
 
 test "any line gets an answer" (lines: List<Text>) {
