@@ -59,6 +59,11 @@ pub type Office {
   complaints: List<Complaint> = [],
   news: List<News> = [],
 }
+  // No family makes more complaints than it has forms, and no form is ever given back.
+  claim every family: Family {
+    @complaints.count(complaint => complaint.family == family) <= complaint_forms
+  }
+  claim every method except [play, complain] { @complaints == old @complaints }
 
 pub fn Office.new() -> Office { Office {} }
 
@@ -117,12 +122,17 @@ spec fn is_same_place(one: Ticket, other: Ticket) -> Bool {
   one.number == other.number and one.window == other.window and one.holder == other.holder
 }
 
+spec fn has_form_for_today(office: Office, family: Family) -> Bool {
+  office.complaints.count(complaint => complaint.family == family) < complaint_forms
+    and not office.complaints.has(Complaint { family, day: clock.day(office.now) })
+}
+
 spec fn is_legal(office: Office, move: Move) -> Bool {
   held = office.lines.tickets.first_where(ticket => ticket.holder == mover(move))
   held?.visit is none and match move {
     :send(_, paper) => held is none or held?.window == paper.window
     :leave(_) => held is not none
-    :complain(relative, window) => office.bar_to_complaint(relative.family) is none
+    :complain(relative, window) => has_form_for_today(office, relative.family)
       and (held is none or (held?.window == window and held?.has_complaint == false))
   }
 }
@@ -163,6 +173,19 @@ pub fn Office.play(edit self, move: Move) {
   claim every ticket in @lines.tickets {
     (any held in before { is_same_place(ticket, held) })
       or ticket.number == (old @lines).next_number
+  }
+
+  // Every complaint takes a form, and no other move adds or drops one.
+  claim @complaints
+    == if succeeds and move is :complain(relative, _) {
+      old @complaints + [Complaint { family: relative.family, day: clock.day(@now) }]
+    } else {
+      old @complaints
+    }
+
+  claim move is :complain(_, _) or every ticket in @lines.tickets {
+    ticket.has_complaint
+      == any held in before { held.number == ticket.number and held.has_complaint }
   }
 
   // A legal move is always allowed, whoever makes it, and has its effect.
