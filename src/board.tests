@@ -87,3 +87,28 @@ test "a long line wraps" {
   expect draw(office).lines().all(line => line.size <= width)
   expect Relative.all.all(relative => draw(office).contains("{relative.title}: sidewalk"))
 }
+
+test "a paper shows as valid in its last hour, and not in the next" {
+  var office = Office()
+  office.play(:send(:gran, :photo))
+  office.play(:send(:bea, :photo))
+  for _ in 0..6 { office.pass_hour() }
+  expect expiry_cell(office, :you, :photo) == "Mon 16:00 (1h)"
+  office.pass_hour()
+  expect expiry_cell(office, :you, :photo) == "EXPIRED"
+  expect rival_row(office, :crabb) == ["Crabbs", "$20", "photo (1h)"]
+  office.pass_hour()
+  expect rival_row(office, :crabb) == ["Crabbs", "$25", "no valid papers"]
+}
+
+test "a relative's status doesn't count on a paper that was refused" {
+  var office = Office()
+  office.play(:send(:gran, :id))
+  office.play(:complain(:gran, :photos))
+  office.pass_hour()
+  expect status(office, :gran) == "is at the Photos window: free Mon 12:00"
+
+  office.admit_stranger(:records)
+  office.play(:send(:kid, :tax))
+  expect status(office, :kid) == "holds #3 at Records: called Mon 12:00, BUT with no id yet"
+}

@@ -73,7 +73,8 @@ fn Auditor.call(edit self, who: Relative, window: Window) {
 fn Auditor.watch_hour(edit self, edit game: Game) {
   for news in game.take_news() { @hear(news) }
   game.end_turn()
-  for news in game.take_news() {
+  heard = game.take_news()
+  for news in heard {
     @hear(news)
     if news.event is :joined(who, _, _)
         | :changed_paper(who, _)
@@ -89,6 +90,10 @@ fn Auditor.watch_hour(edit self, edit game: Game) {
         step => needs(step.paper).has(paper) and stamped <= step.called < stamped + paper.lifetime
       )
     }
+  }
+
+  for (family, paper), expiry in @expiries {
+    expect heard.any(news => news.event == :expired(family, paper)) == (expiry == game.office.now)
   }
 
   expect game.office.households.map(household => Int(household.money)) == copy @money[..]

@@ -14,6 +14,34 @@ test "orders are answered with a forecast, and mistakes with a reason" {
   expect session.game.office.now == 0
 }
 
+test "look, plans, hint and help only answer, and change nothing" {
+  var session = Session(1)
+  office = copy session.game.office
+  expect session.respond("look") == board.draw(office)
+  expect session.respond("plans") == advice.rival_plans(office)
+  expect session.respond("hint") == advice.hint(office)
+  expect session.respond("help") == help
+  expect session.game.office == office and not session.is_over
+}
+
+test "a complaint goes on the number that's held, even one with no paper" {
+  var session = Session(1)
+  _ = session.respond("gran address")
+  expect session.respond("complain gran").starts_with("GRAN holds #4 at Records")
+  expect session.respond("look").contains("#4 GRAN: address +COMPLAINT")
+
+  session = Session(1)
+  _ = session.respond("complain kid zoning")
+  expect session.respond("complain kid") == "A family may only complain once a day."
+}
+
+test "the player's own complaint isn't news, and doesn't stop a wait" {
+  var session = Session(1)
+  _ = session.respond("complain kid zoning")
+  expect not session.respond("wait 2").contains("KID has a COMPLAINT")
+  expect session.game.office.now == 2
+}
+
 test "a long wait stops at news for the player" {
   var session = Session(1)
   _ = session.respond("gran photo")
