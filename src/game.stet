@@ -57,6 +57,7 @@ spec fn has_moved(family: Family, hour: Int) -> Bool {
   any rival.take_turn(office, mover) returned _ { mover == family and office.now == hour }
 }
 
+// Whether nothing has changed but the rivals' plans and places, and who else has joined a line.
 spec fn is_undisturbed(before: Office, after: Office) -> Bool {
   after.now == before.now
     and (every family: Family {
@@ -105,7 +106,11 @@ pub fn Game.end_turn(edit self) {
   claim any Office.pass_hour(passed) returned _ { is_undisturbed(passed, @office) }
 
   (_, after) = rivals_around_player(@office.now % family_count)
+
+  // These two steps save the prover a long search for each rival's turn.
+  prove every family: Family { after.has(family) == follows(family, :you, hour) }
   for family in after { rival.take_turn(edit @office, family) }
+  prove every family in after { has_moved(family, hour) }
 
   // The lines are now settled for this hour, so these are the plans that decide what's paid for.
   for family in rivals { @office.adopt(family, planner.make_plan(@office, family)) }
@@ -114,7 +119,11 @@ pub fn Game.end_turn(edit self) {
 
   if @rng.chance(stranger_chance) { @admit_stranger() }
   (before, _) = rivals_around_player(@office.now % family_count)
+
+  // The same steps, for the rivals who lead.
+  prove every family: Family { before.has(family) == follows(:you, family, hour + 1) }
   for family in before { rival.take_turn(edit @office, family) }
+  prove every family in before { has_moved(family, hour + 1) }
 }
 
 // Who moves before the player in an hour, and who after. The families take turns to go first.
