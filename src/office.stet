@@ -92,11 +92,17 @@ pub fn Office.bar_to_complaint(self, family: Family) -> IllegalMove? {
 }
 
 // What has happened since the last call.
-pub fn Office.take_news(edit self) -> List<News> { replace(edit @news, []) }
+pub fn Office.take_news(edit self) -> List<News> {
+  claim identical(self, Office { ..old self, news: [] })
+
+  replace(edit @news, [])
+}
 
 fn Office.announce(edit self, event: Event) { @news.push(News { hour: @now, event }) }
 
 pub fn Office.adopt(edit self, family: Family, take plan: Plan) {
+  claim identical(self, Office { ..old self, households: @households })
+
   @households[Int(family)].adopt(plan)
 }
 
