@@ -15,11 +15,12 @@ SPEC.md is a short brief, so these were decided here.
 ## Rules that must always hold
 
 1. Each relative stands in at most one line.
-2. Lines are served strictly in order: nobody is called while an earlier number waits in that line.
+2. Lines are served strictly in order: nobody is called while an earlier number waits in that line,
+   and nobody loses a place except by leaving or being served.
 3. An expired paper is never accepted, and nor is a missing one.
 4. A rival never pays for a paper that its current plan shows expiring before use.
 5. A family pays only the listed fee, only for a paper that's approved, and never goes into debt.
-6. Rivals move by the same rules as I do.
+6. Rivals move by the same rules as I do: one turn an hour, with their own relatives.
 7. The game goes on until somebody opens for business, and somebody does even if I only wait.
 
 ## Other rules that a player would notice
@@ -27,6 +28,7 @@ SPEC.md is a short brief, so these were decided here.
 - The office is open from 9:00 to 17:00, Monday to Friday. Lines stay overnight, and papers only
   age in office hours.
 - A family starts with $22, and gets $5 each morning. It pays when its number is called.
+  If several are called in one hour, it pays in the order that the board lists the windows.
 - Papers belong to the whole family, and are shown and not handed over. A new copy replaces the
   old one when it's stamped.
 - A visit gets one paper. A refusal costs no money, but takes the clerk an hour, and the place is
@@ -36,7 +38,8 @@ SPEC.md is a short brief, so these were decided here.
 - A family has two complaint forms for the game, and may use one a day. A form is spent even if its
   holder leaves the line. A bare complaint takes an ordinary visit plus the 2 hours.
 - The families take turns to move first in an hour, and you're first in the opening hour.
-- Strangers join lines at random, but not a line that already has three people in it.
+- Three strangers are in line at the start. More join at random, but not a line that already has
+  three people in it.
 - Rivals see your papers and your places. They only aim complaints at you, and only when they
   reckon that it delays you more than them. The Pruitts do so if you're level with them or ahead,
   and the Crabbs even if you're up to 3 hours behind.

@@ -36,21 +36,43 @@ with well-aimed complaints, about one in three.
 
 ## What's proved
 
-- Each relative stands in at most one line.
-- A new number goes to the back, and nobody is at a window while an earlier number is in that line.
-- A clerk only approves an application if every paper that it needs is valid in the hour when it's
-  called. A visit only ends in a stamp if it was approved, and no move can swap the paper meanwhile.
-- Each rival has a plan whenever the clerks call numbers. It only pays for a paper if that plan
-  uses the paper, and every use from the stamp on comes before its expiry. The permit is exempt,
-  since it ends the game. This is checked at each payment, and the proof is that none skips it.
-- A call only costs a family the listed fee of its own approved application, and nobody goes into debt.
-- A move that's refused changes nothing, and typed orders can only name your own relatives.
+- **One line each.** Each relative stands in at most one line.
+- **Strict order.** A new number goes to the back, and a free clerk who isn't at lunch calls the
+  first number in the line, and no other. A place is only lost by leaving, or when its visit is
+  over. A move leaves everybody else's ticket alone.
+- **Valid papers.** An application is approved just when every paper that it needs is valid in the
+  hour when it's called, the family has the fee, and a rival's plan wants it. Each approved visit
+  gets its stamp when it ends, no move can swap the paper meanwhile, and there are no other stamps.
+- **Money.** It only changes by the listed fees of a family's own approved applications, and by the
+  morning's allowance. Nobody goes into debt.
+- **A rival's plan.** Whenever the clerks call numbers, each rival holds a plan that was made for
+  it from that hour's lines, after the last move. It only pays for a paper if that plan uses the
+  paper, and every use from the stamp on comes before its expiry. The permit is exempt, since it
+  ends the game. This is checked at each payment, and the proof is that none skips it.
+- **The same rules for all.** Each rival gets one turn an hour, in its place in the order, and only
+  moves its own relatives, just as your typed orders only move yours. What's legal is the same for
+  each family, a legal move is always allowed, and one that's refused changes nothing. Each
+  complaint takes one of its family's forms, and a family can make only one a day.
+- **The end.** No hour passes and no order is taken once somebody has the permit, and only that or
+  `quit` ends a session. The end of input stops the program too, which is only tested.
+
+The claims on `Office.play` say what a move does, and those on `Office.pass_hour` what an hour does,
+in the terms of src/clerks.stet. Those in src/game.stet and src/main.stet say that no other code
+calls or drops a number, takes a fee or gives a stamp.
+
+The proofs take the tables of papers, windows and relatives as given, along with the allowance, the
+number of forms and the length of a complaint. Tests check those. No proof says that the program
+never panics, or that a plan is any good.
 
 ## What's only tested
 
-- That a rival's plan is fresh when it pays, and comes true to the hour if nobody else turns up.
-- That rivals only choose legal moves, with their own relatives. An illegal one would stop the
-  program.
-- That clerks keep their pace and their lunch hours, that somebody opens in the end, and that you
-  can win.
-- All that's printed. An auditor also checks the news of whole games against the rules above.
+- That a plan comes true to the hour if nobody else turns up.
+- That rivals only choose legal moves. That's also checked at each move, and an illegal one would
+  stop the program.
+- When each rival complains, and which complaint it picks.
+- That somebody opens in the end, even if you only wait, and that you can win.
+- That a visit's length comes out right around lunch, when strangers join a line, and what stops a
+  `wait N`.
+- That a command means what the table above says.
+- What's printed, including the forecasts. An auditor also checks the news of whole games against
+  the rules above.
