@@ -58,9 +58,9 @@ test "a relative's status warns of a paper that won't last" {
   expect status(office, :kid) == "holds #7 at Photos: called Mon 16:00, BUT with an expired photo"
 }
 
-test "a relative's status warns of a fee that can't be paid" {
+// Monday at 15:00, with $2 left, and Gran and Kid free.
+fn nearly_broke() -> Office {
   var office = Office()
-
   while office.household(:you).money > 2 {
     for (who, paper) in [(Relative.gran, Paper.photo), (:uncle, :address), (:kid, :recipe)] {
       if office.lines.find(who) is none { office.play(:send(who, paper)) }
@@ -69,6 +69,11 @@ test "a relative's status warns of a fee that can't be paid" {
     office.pass_hour()
   }
 
+  office
+}
+
+test "a relative's status warns of a fee that can't be paid" {
+  var office = nearly_broke()
   office.play(:send(:kid, :recipe))  // This takes the last $2.
   office.admit_stranger(:photos)
   office.play(:send(:gran, :photo))
@@ -111,4 +116,36 @@ test "a relative's status doesn't count on a paper that was refused" {
   office.admit_stranger(:records)
   office.play(:send(:kid, :tax))
   expect status(office, :kid) == "holds #3 at Records: called Mon 12:00, BUT with no id yet"
+}
+
+test "a relative's status doesn't count on a paper that's going to be refused" {
+  var office = Office()
+  office.play(:send(:gran, :id))
+  office.admit_stranger(:records)
+  office.play(:send(:kid, :tax))
+  expect status(office, :kid) == "holds #3 at Records: called Mon 11:00, BUT with no id yet"
+}
+
+test "a relative's status allows for a refusal that shortens the line" {
+  var office = Office()
+  office.play(:send(:gran, :sidewalk))
+  office.play(:send(:uncle, :sidewalk))
+  office.play(:send(:kid, :address))
+  expect status(office, :uncle) == "holds #2 at Zoning: called Mon 10:00, BUT with no address yet"
+}
+
+test "a relative's status counts a fee that's paid earlier in the same hour" {
+  var office = nearly_broke()
+  office.play(:send(:kid, :recipe))
+  office.play(:send(:gran, :photo))
+  expect status(office, :gran).ends_with("called Mon 15:00, photo stamped Mon 16:00")
+  expect status(office, :kid).ends_with("called Mon 15:00, BUT short of the $2 fee")
+}
+
+test "a relative's status doesn't count the fee of an application that's refused" {
+  var office = nearly_broke()
+  office.play(:send(:kid, :lemons))
+  office.admit_stranger(:photos)
+  office.play(:send(:gran, :photo))
+  expect status(office, :gran).ends_with("called Mon 16:00, photo stamped Tue 9:00")
 }
