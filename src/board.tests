@@ -1,3 +1,6 @@
+import random
+import ./office { Move }
+
 test "the board shows lines, papers and relatives" {
   var office = Office()
   office.play(:send(:gran, :photo))
@@ -148,4 +151,50 @@ test "a relative's status doesn't count the fee of an application that's refused
   office.admit_stranger(:photos)
   office.play(:send(:gran, :photo))
   expect status(office, :gran).ends_with("called Mon 16:00, photo stamped Tue 9:00")
+}
+
+// How a relative's status has to end, going by what the clerks do if nobody moves.
+fn what_happens(take office: Office, relative: Relative) -> Text {
+  _ = office.take_news()
+  while office.lines.find(relative) is not none { office.pass_hour() }
+  for news in office.take_news() {
+    called = "called {date(news.hour)}"
+    match news.event {
+      :paid(who, paper) if who == relative =>
+        return "{called}, {paper.name} stamped {date(office.now)}"
+      :turned_away(who, paper, refusal) if who == relative => return match refusal {
+        :missing(need) => "{called}, BUT with no {need.name} yet"
+        :expired(need) => "{called}, BUT with an expired {need.name}"
+        :cannot_pay => "{called}, BUT short of the ${paper.fee} fee"
+        :unwanted => panic("the player has no plan")
+      }
+      else => {}
+    }
+  }
+
+  date(office.now)  // This is a bare complaint, or a visit that had already begun.
+}
+
+// The player orders papers at random, and so runs short of money and lets papers expire.
+test "if nobody moves, every forecast comes true" (seed: u32) {
+  var office = Office(), rng = random.new(seed)
+  for _ in 0..60 {
+    if rng.chance(0.4) {
+      office.admit_stranger(Window.all[rng.below(Window.all.size)])
+    }
+
+    for who in Family.you.relatives() {
+      paper = Paper.all[rng.below(1 + rng.below(Paper.all.size))]
+      move: Move = if rng.chance(0.02) { :complain(who, paper.window) } else { :send(who, paper) }
+      office.play(move) catch _ {}
+    }
+
+    for who in Family.you.relatives() {
+      if office.lines.find(who) is none { continue }
+      expect status(office, who).ends_with(what_happens(office, who))
+    }
+
+    _ = office.take_news()
+    office.pass_hour()
+  }
 }
