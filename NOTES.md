@@ -44,5 +44,7 @@ SPEC.md is a short brief, so these were decided here.
   reckon that it delays you more than them. The Pruitts do so if you're level with them or ahead,
   and the Crabbs even if you're up to 3 hours behind.
 - `wait N` stops early when one of your visits ends, a paper of yours expires, or a rival complains.
-- Forecasts assume that everybody ahead stays and gets a full visit, and that nobody complains.
+- Your relatives' forecasts assume that nobody moves, and that strangers and rivals get a full
+  visit. They allow for your own family's fees, stamps and refusals. A window's "next opening"
+  assumes a full visit for everybody.
 - Commands ignore case, and `send` may come before `gran address`. The end of input ends the game.

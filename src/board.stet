@@ -1,10 +1,10 @@
 // Draws the office: the lines, everybody's papers, and how things stand for your relatives.
 import unicode
-import ./clock { Hour, date }
-import ./household { daily_allowance }
+import ./clock { date }
+import ./forecast { forecast }
 import ./lines { Ticket }
 import ./office { Office }
-import ./papers { Folder, Paper, needs }
+import ./papers { Paper, needs }
 import ./people { Family, Relative, rivals }
 import ./windows { Window }
 
@@ -95,7 +95,8 @@ fn relative_table(office: Office) -> Text {
 // What a relative is doing, with a warning if it looks like ending in a refusal.
 pub fn status(office: Office, relative: Relative) -> Text {
   ticket = office.lines.ticket_of(relative) else return "is free"
-  ends = date(office.lines.expected_end(ticket, office.now))
+  expected = forecast(office, ticket)
+  ends = date(expected.ends)
   if ticket.visit is some(visit) {
     outcome = if visit.is_approved and ticket.paper is some(paper) {
       "{paper.name} stamped"
@@ -106,41 +107,13 @@ pub fn status(office: Office, relative: Relative) -> Text {
     return "is at the {ticket.window.title} window: {outcome} {ends}"
   }
 
-  call = office.lines.expected_call(ticket, office.now)
-  waiting = "holds #{ticket.number} at {ticket.window.title}: called {date(call)}"
+  waiting = "holds #{ticket.number} at {ticket.window.title}: called {date(expected.called)}"
   paper = ticket.paper else return "{waiting}, free {ends}"
-  folder = expected_folder(office, relative.family, call)
-  match folder.first_lacking(paper, call) {
-    none if expected_money(office, relative.family, call) < paper.fee =>
-      "{waiting}, BUT short of the ${paper.fee} fee"
+  match expected.refusal {
     none => "{waiting}, {paper.name} stamped {ends}"
-    some(need) if folder.expiry(need) is none => "{waiting}, BUT with no {need.name} yet"
-    some(need) => "{waiting}, BUT with an expired {need.name}"
+    some(:missing(need)) => "{waiting}, BUT with no {need.name} yet"
+    some(:expired(need)) => "{waiting}, BUT with an expired {need.name}"
+    some(:cannot_pay) => "{waiting}, BUT short of the ${paper.fee} fee"
+    some(:unwanted) => panic("a forecast doesn't go by anybody's plan")
   }
-}
-
-// A family's papers at a later hour, if it gets the ones that it's in line for.
-fn expected_folder(office: Office, family: Family, hour: Hour) -> Folder {
-  var folder = office.household(family).folder
-  for ticket in office.lines.tickets {
-    if ticket.holder?.family != family or ticket.visit?.is_approved == false { continue }
-    stamped = office.lines.expected_end(ticket, office.now)
-    if ticket.paper is some(paper) and stamped <= hour { folder.stamp(paper, stamped) }
-  }
-
-  folder
-}
-
-// A family's money at a later hour, if it pays for the papers that are called before then.
-fn expected_money(office: Office, family: Family, hour: Hour) -> Int {
-  mornings = clock.day(hour) - clock.day(office.now)
-  var money = office.household(family).money + mornings * daily_allowance
-  for ticket in office.lines.tickets {
-    if ticket.holder?.family != family or ticket.visit is not none { continue }
-    if ticket.paper is some(paper) and office.lines.expected_call(ticket, office.now) < hour {
-      money -= paper.fee
-    }
-  }
-
-  money
 }

@@ -33,12 +33,15 @@ pub spec fn is_wanted(plan: Plan?, paper: Paper, stamped: Int) -> Bool {
   }
 }
 
+// What a clerk would find wrong with the papers for an application, if anything.
+pub fn lack(folder: Folder, paper: Paper, now: Hour) -> Refusal? {
+  need = try folder.first_lacking(paper, now)
+  if folder.expiry(need) is none { :missing(need) } else { :expired(need) }
+}
+
 // Why an application would go no further, if it would.
 fn Household.refusal(self, paper: Paper, now: Hour, stamped: Hour) -> Refusal? {
-  if @folder.first_lacking(paper, now) is some(need) {
-    return if @folder.expiry(need) is none { :missing(need) } else { :expired(need) }
-  }
-
+  if lack(@folder, paper, now) is some(reason) { return reason }
   if @plan is some(plan) and not plan.is_worth_buying(paper, stamped) { return :unwanted }
   if @money < paper.fee { :cannot_pay } else { none }
 }

@@ -7,6 +7,9 @@ import ./windows { Window }
 // What a complaint adds to a visit.
 pub const complaint_hours = 2
 
+// Even the slowest clerk can say no this quickly.
+const refusal_hours = 1
+
 // A turn at the window.
 pub data Visit { ends: Hour, is_approved: Bool }
 
@@ -26,6 +29,10 @@ pub fn Ticket.extra_hours(self) -> Int {
 // When a full visit that begins at `hour` ends. One that has already begun keeps its own end.
 pub fn Ticket.end_if_called(self, hour: Hour) -> Hour {
   @visit?.ends else @window.finish(hour, @window.pace + @extra_hours())
+}
+
+pub fn Ticket.end_if_refused(self, hour: Hour) -> Hour {
+  @window.finish(hour, refusal_hours + @extra_hours())
 }
 
 // The tickets of every window, in the order that they were taken.

@@ -10,9 +10,6 @@ import ./people { Family, Relative, family_count }
 import ./plan { Plan }
 import ./windows { Window }
 
-// Even the slowest clerk can say no this quickly.
-const refusal_hours = 1
-
 // Each family's supply for the whole game. With no such limit, families that complain well can
 // keep each other's papers expiring for ever.
 pub const complaint_forms = 2
@@ -367,7 +364,7 @@ fn Office.call_next(edit self, window: Window) {
 
   if ticket.holder is some(relative) and ticket.paper is some(paper) {
     if @households[Int(relative.family)].apply(paper, @now, visit.ends) is some(refusal) {
-      visit.ends = window.finish(@now, refusal_hours + ticket.extra_hours())
+      visit.ends = ticket.end_if_refused(@now)
       @announce(:turned_away(relative, paper, refusal))
     } else {
       visit.is_approved = true
