@@ -53,3 +53,18 @@ test "a place is kept for another paper, or given up if it would come too soon" 
   expect departures(office, :crabb, plan) == [:leave(:otto)]
   expect errands(office, plan).has(:send(:bea, :address))
 }
+
+test "a family that has paid for its permit plans nothing more" {
+  var office = Office()
+  while not office.lines.tickets.any(ticket => ticket.paper == Paper.permit) {
+    office.pass_hour()
+    for move in errands(office, make_plan(office, :crabb)) { office.play(move) }
+  }
+
+  // A complaint makes the visit long enough for the family to get another turn.
+  holder = office.lines.at(:permits).last()?.holder else panic("nobody is at Permits")
+  office.play(:complain(holder, :permits))
+  while office.lines.ticket_of(holder)?.visit is none { office.pass_hour() }
+  expect office.lines.ticket_of(holder)?.visit?.is_approved == true
+  expect make_plan(office, :crabb).steps == []
+}
