@@ -1,36 +1,85 @@
-// Carries out a plan without ever revising it, and returns when the stand opened.
+import ./office { News }
+import ./rival { scheduled_moves }
+
+// Carries out a plan without ever revising it, and returns when the stand opened. By then every
+// step has to have got its stamp, at the hour that was planned.
 fn follow(take office: Office, family: Family, plan: Plan) -> Hour? {
-  finish = try plan.finish()
+  start = office.now
+  deadline = plan.finish() else start + clock.hours_per_day
+  _ = office.take_news()
   office.adopt(family, plan)
   for step in plan.steps { expect plan.is_worth_buying(step.paper, step.stamped) }
-  while office.now < finish {
+  while office.now < deadline and office.winner() is none {
     for step in plan.steps {
-      if step.joins == office.now { office.play(:send(step.relative, step.paper)) }
+      if (step.joins else start) == office.now { office.play(:send(step.relative, step.paper)) }
     }
 
     office.pass_hour()
   }
 
-  expect not office.take_news().any(news => news.event is :turned_away(_, _, _))
+  heard = office.take_news()
+  expect not heard.any(news => news.event is :turned_away(_, _, _))
+  for step in plan.steps {
+    expect heard.has(News { hour: step.stamped, event: :stamped(step.relative, step.paper) })
+  }
+
   office.household(family).folder.stamps[Int(Paper.permit)]
 }
 
 type Crowd = Int where 0 <= it <= 6
 type StartingHour = Int where 0 <= it < 16
 
-test "if nobody else turns up, a plan comes true to the hour" (
-  start: StartingHour,
-  crowds: [Crowd; 5],
-) {
+fn crowded_office(start: StartingHour, crowds: [Crowd; 5]) -> Office {
   var office = Office()
   for _ in 0..start { office.pass_hour() }
   for at, crowd in crowds {
     for _ in 0..crowd { office.admit_stranger(Window.all[at]) }
   }
 
+  office
+}
+
+test "if nobody else turns up, a plan comes true to the hour" (
+  start: StartingHour,
+  crowds: [Crowd; 5],
+) {
+  office = crowded_office(start, crowds)
   plan = make_plan(office, :crabb)
   expect plan.steps.size == paper_count
   expect follow(office, :crabb, plan) == plan.finish()
+}
+
+// The plan that a family acts on, once it has given up the places that it has no use for.
+fn plan_after_departures(edit office: Office, family: Family) -> Plan {
+  loop {
+    plan = make_plan(office, family)
+    leaving = departures(office, family, plan)
+    if leaving.is_empty() { return plan }
+    for move in leaving { office.play(move) }
+  }
+}
+
+// Each visit on the way to the permit is tried with a complaint, so that it's still under way in
+// the next hour.
+test "a plan that's made during a visit comes true too" (start: StartingHour, crowds: [Crowd; 5]) {
+  var office = crowded_office(start, crowds)
+  while office.winner() is none {
+    for move in scheduled_moves(office, :crabb) { office.play(move) }
+    for ticket in office.lines.tickets {
+      relative = ticket.holder else continue
+      is_next =
+        ticket.visit is none and office.lines.expected_call(ticket, office.now) == office.now
+      if not is_next { continue }
+
+      var slowed = copy office
+      slowed.play(:complain(relative, ticket.window))
+      slowed.pass_hour()
+      plan = plan_after_departures(edit slowed, :crabb)
+      expect follow(slowed, :crabb, plan) is not none
+    }
+
+    office.pass_hour()
+  }
 }
 
 test "a paper is renewed only if it won't last" {
