@@ -39,11 +39,12 @@ data Outlook {
   openings: List<Hour>,  // By window.
 }
 
-// The plan has no steps if no order worked.
+// The plan has no steps if the permit is already paid for, or if no order worked.
 pub fn make_plan(office: Office, family: Family) -> Plan {
   claim every step in result.steps { step.relative.family == family }
 
   outlook = survey(office, family)
+  if outlook.coming.is_due_after(:permit, office.now) { return Plan {} }
   orders.filter_map(order => outlook.schedule(order)).min_by(plan => rank(plan)) else Plan {}
 }
 
