@@ -187,20 +187,48 @@ fn move_in(event: Event) -> Move? {
   }
 }
 
+// Ends the player's turn, and returns the office as it stood when the clerks called their numbers.
+fn settle(edit game: Game) -> Office {
+  _ = game.take_news()
+  var settled = copy game.office
+  game.end_turn()
+  for news in game.take_news() {
+    if news.hour == settled.now and move_in(news.event) is some(move) { settled.play(move) }
+  }
+
+  for family in rivals {
+    settled.adopt(family, game.office.household(family).plan else panic("a rival has no plan"))
+  }
+
+  settled
+}
+
 test "a rival pays by the plan that it would make once everybody has moved" {
   var game = Game(u64(each(0..3)))
   while game.office.winner() is none {
-    _ = game.take_news()
-    var settled = copy game.office
-    game.end_turn()
-    for news in game.take_news() {
-      if news.hour == settled.now and move_in(news.event) is some(move) { settled.play(move) }
-    }
-
+    settled = settle(edit game)
     for family in rivals {
       expect game.office.household(family).plan == planner.make_plan(settled, family)
     }
   }
+}
+
+// In each of these hours the lines change after a rival's turn, and before its number is called.
+test "a rival doesn't pay for a paper that it's then too late to use" {
+  (seed, hour, relative, paper) = each(
+    (76, 16, Relative.bea, Paper.tax),
+    (135, 17, Relative.viv, Paper.lemons),
+    (227, 15, Relative.otto, Paper.tax),
+  )
+
+  var game = Game(u64(seed)), office = Office()
+  while game.office.now <= hour {
+    for move in rival.scheduled_moves(game.office, :you) { game.play(move) }
+    office = settle(edit game)
+  }
+
+  office.pass_hour()
+  expect office.take_news().any(news => news.event == :turned_away(relative, paper, :unwanted))
 }
 
 test "strangers join a line until it has three people in it, counting relatives" {

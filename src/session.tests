@@ -24,6 +24,19 @@ test "look, plans, hint and help only answer, and change nothing" {
   expect session.game.office == office and not session.is_over
 }
 
+test "plans doesn't show a rival taking a number in an hour when it has had its turn" {
+  var session = Session(76)
+  while session.game.office.now < 16 {
+    for command in session.respond("hint").trim_prefix("Gran suggests: ").split(',') {
+      _ = session.respond(command)
+    }
+  }
+
+  // Both rivals moved before the player in this hour.
+  rows = session.respond("plans").lines().map(line => line.words().list().join(" "))
+  expect not Paper.all.any(paper => rows.any(row => row.contains("{paper.name} Wed 9:00")))
+}
+
 test "a complaint goes on the number that's held, even one with no paper" {
   var session = Session(1)
   _ = session.respond("gran address")
