@@ -79,6 +79,15 @@ pub fn Game.end_turn(edit self) {
     every family: Family { family == :you or has_fresh_plan(settled, family) }
   }
 
+  // Nor does its plan count on a move in this hour, which it's too late to make.
+  claim before Office.pass_hour(settled) {
+    every family: Family {
+      if settled.household(family).plan is some(plan) {
+        every step in plan.steps { planner.needs_no_move_before(settled, step, settled.now + 1) }
+      }
+    }
+  }
+
   // The rivals who follow the player move before the hour passes, and those who lead in the next
   // hour move after it. Each gets its turn, in order, and only one.
   spec hour = (old @office).now

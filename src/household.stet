@@ -1,7 +1,7 @@
 // A family's money and papers. Applying for a paper is the only way to spend money.
 import ./clock { Hour }
 import ./papers { Folder, Paper, needs }
-import ./plan { Plan, Step, is_used_in_time }
+import ./plan { Plan, Step, is_booked, is_used_in_time }
 
 pub const starting_money = 22
 pub const daily_allowance = 5
@@ -27,7 +27,8 @@ pub spec fn has_valid_papers(folder: Folder, paper: Paper, now: Hour) -> Bool {
 
 pub spec fn is_wanted(plan: Plan?, paper: Paper, stamped: Int) -> Bool {
   if plan is some(current) {
-    paper == :permit or is_used_in_time(current, paper, stamped)
+    paper == :permit
+      or (is_booked(current, paper, stamped) and is_used_in_time(current, paper, stamped))
   } else {
     true
   }

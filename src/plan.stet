@@ -18,6 +18,11 @@ pub data Plan { steps: List<Step> = [] }
 // When the stand would open.
 pub fn Plan.finish(self) -> Hour? { @steps.first_where(step => step.paper == :permit)?.stamped }
 
+// Whether the plan includes the visit that gets a paper this stamp.
+pub spec fn is_booked(plan: Plan, paper: Paper, stamped: Int) -> Bool {
+  any step in plan.steps { step.paper == paper and step.stamped == stamped }
+}
+
 pub spec fn shows(step: Step, paper: Paper, stamped: Int) -> Bool {
   needs(step.paper).has(paper) and step.called >= stamped
 }

@@ -39,6 +39,18 @@ data Outlook {
   openings: List<Hour>,  // By window.
 }
 
+// Whether a step can be taken without any move before that hour. Until then nobody can take a
+// number, or ask for another paper on the one that they hold.
+pub spec fn needs_no_move_before(office: Office, step: Step, hour: Int) -> Bool {
+  if step.joins is some(joins) {
+    joins >= hour
+  } else {
+    any ticket in office.lines.tickets {
+      ticket.holder == step.relative and (ticket.paper == step.paper or step.called >= hour)
+    }
+  }
+}
+
 // The plan has no steps if the permit is already paid for, or if no order worked.
 pub fn make_plan(office: Office, family: Family) -> Plan {
   claim every step in result.steps { step.relative.family == family }
