@@ -10,7 +10,10 @@ SPEC.md is a short brief, so these were decided here.
   A rival adds a complaint to a number that's already ahead of yours, or takes a number just
   before you were going to.
 - **What's a rival's "current plan"?** The one that it makes in the hour when it would pay, after
-  everybody has moved. A paper can still go to waste if the lines change after that.
+  everybody has moved, so it can't count on another move in that hour. A rival makes a new plan
+  every hour, and a later one can still let the paper go to waste. That's nearly always because the
+  lines have changed, but about one payment in 10,000 is wasted when they haven't. The alternative
+  is for a rival to keep its last plan for as long as that's still the best.
 
 ## Rules that must always hold
 
@@ -18,7 +21,8 @@ SPEC.md is a short brief, so these were decided here.
 2. Lines are served strictly in order: nobody is called while an earlier number waits in that line,
    and nobody loses a place except by leaving or being served.
 3. An expired paper is never accepted, and nor is a missing one.
-4. A rival never pays for a paper that its current plan shows expiring before use.
+4. A rival never pays for a paper that its current plan shows expiring before use, or for a visit
+   that the plan doesn't include. The permit is exempt.
 5. A family pays only the listed fee, only for a paper that's approved, and never goes into debt.
 6. Rivals move by the same rules as I do: one turn an hour, with their own relatives.
 7. The game goes on until somebody opens for business, and somebody does even if I only wait.
@@ -40,6 +44,8 @@ SPEC.md is a short brief, so these were decided here.
 - The families take turns to move first in an hour, and you're first in the opening hour.
 - Three strangers are in line at the start. More join at random, but not a line that already has
   three people in it.
+- A family that has paid for its permit plans nothing more, and no rival complains about you once
+  you have.
 - Rivals see your papers and your places. They only aim complaints at you, and only when they
   reckon that it delays you more than them. The Pruitts do so if you're level with them or ahead,
   and the Crabbs even if you're up to 3 hours behind.

@@ -46,9 +46,10 @@ with well-aimed complaints, about one in three.
 - **Money.** It only changes by the listed fees of a family's own approved applications, and by the
   morning's allowance. Nobody goes into debt.
 - **A rival's plan.** Whenever the clerks call numbers, each rival holds a plan that was made for
-  it from that hour's lines, after the last move. It only pays for a paper if that plan uses the
-  paper, and every use from the stamp on comes before its expiry. The permit is exempt, since it
-  ends the game. This is checked at each payment, and the proof is that none skips it.
+  it from that hour's lines, after the last move. No step of it takes a number or changes a paper in
+  that hour. The rival only pays for a paper if that plan includes the visit and uses the paper, and
+  every use from the stamp on comes before its expiry. The permit is exempt, since it ends the game.
+  This is checked at each payment, and the proof is that none skips it.
 - **The same rules for all.** Each rival gets one turn an hour, in its place in the order, and only
   moves its own relatives, just as your typed orders only move yours. What's legal is the same for
   each family, a legal move is always allowed, and one that's refused changes nothing. Each
@@ -66,7 +67,8 @@ never panics, or that a plan is any good.
 
 ## What's only tested
 
-- That a plan comes true to the hour if nobody else turns up.
+- That a plan comes true to the hour if nobody else turns up, and your relatives' forecasts if
+  nobody moves.
 - That rivals only choose legal moves. That's also checked at each move, and an illegal one would
   stop the program.
 - When each rival complains, and which complaint it picks.
@@ -74,5 +76,4 @@ never panics, or that a plan is any good.
 - That a visit's length comes out right around lunch, when strangers join a line, and what stops a
   `wait N`.
 - That a command means what the table above says.
-- What's printed, including the forecasts. An auditor also checks the news of whole games against
-  the rules above.
+- What's printed. An auditor also checks the news of whole games against the rules above.

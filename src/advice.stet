@@ -3,16 +3,18 @@ import unicode
 import ./clock { date }
 import ./office { Move, Office }
 import ./people { Family, rivals }
-import ./plan { Step }
+import ./plan { Plan, Step }
 import ./planner { make_plan }
 import ./rival { scheduled_moves }
 
-pub fn rival_plans(office: Office) -> Text {
-  rivals.map(family => schedule(office, family)).join("\n\n")
+// The leaders are those who have already had their turn in this hour.
+pub fn rival_plans(office: Office, leaders: [Family]) -> Text {
+  rivals
+    .map(family => schedule(family, make_plan(office, family, has_moved: leaders.has(family))))
+    .join("\n\n")
 }
 
-fn schedule(office: Office, family: Family) -> Text {
-  plan = make_plan(office, family)
+fn schedule(family: Family, plan: Plan) -> Text {
   if plan.steps.is_empty() { return "The {family.surname}s have nothing more planned." }
   heading: List<Text> = [
     "THE {family.surname.upper_ascii()}S",
@@ -54,7 +56,7 @@ test "a hint names the commands to type" {
 test "the schedules show each rival's way to the permit" {
   var office = Office()
   office.play(:send(:bea, :address))
-  rows = rival_plans(office).lines().map(line => line.words().list().join(" "))
+  rows = rival_plans(office, []).lines().map(line => line.words().list().join(" "))
   expect rows.has("Bea Crabb address in line Mon 9:00 Mon 11:00 Tue 15:00")
   expect rows.count(line => line.contains(" permit ")) == 2
 }

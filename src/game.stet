@@ -36,9 +36,12 @@ pub fn Game.play(edit self, move: Move) {
 
 pub fn Game.take_news(edit self) -> List<News> { @office.take_news() }
 
+// The rivals who have already had their turn in this hour.
+pub fn Game.leaders(self) -> [Family] { rivals_around_player(@office.now % family_count).0 }
+
 // Whether a family's plan is one that the planner made for it, from the office as it stands.
 spec fn has_fresh_plan(office: Office, family: Family) -> Bool {
-  any planner.make_plan(seen, planned_for) returned plan {
+  any planner.make_plan(seen, planned_for, _) returned plan {
     planned_for == family
       and office.household(family).plan == plan
       and seen.now == office.now
@@ -122,7 +125,10 @@ pub fn Game.end_turn(edit self) {
   prove every family in after { has_moved(family, hour) }
 
   // The lines are now settled for this hour, so these are the plans that decide what's paid for.
-  for family in rivals { @office.adopt(family, planner.make_plan(@office, family)) }
+  for family in rivals {
+    @office.adopt(family, planner.make_plan(@office, family, has_moved: true))
+  }
+
   @office.pass_hour()
   if @office.winner() is not none { return }
 

@@ -208,7 +208,8 @@ test "a rival pays by the plan that it would make once everybody has moved" {
   while game.office.winner() is none {
     settled = settle(edit game)
     for family in rivals {
-      expect game.office.household(family).plan == planner.make_plan(settled, family)
+      expect game.office.household(family).plan
+        == planner.make_plan(settled, family, has_moved: true)
     }
   }
 }

@@ -82,11 +82,15 @@ test "an application needs valid papers and the fee" {
 
 test "a family with a plan won't pay for a paper that would expire first" {
   var household = Household()
+  (called, is_in_time) = each((2, false), (3, true))
   household.adopt(Plan {
-    steps: [Step { paper: :id, relative: :bea, joins: 9, called: 9, stamped: 11 }],
+    steps: [
+      Step { paper: :photo, relative: :zed, joins: none, called, stamped: called + 1 },
+      Step { paper: :id, relative: :bea, joins: 9, called: 9, stamped: 11 },
+    ],
   })
 
-  expect household.apply(:photo, 2, 3) == :unwanted
-  expect household.money == starting_money
-  expect household.apply(:photo, 3, 4) is none
+  expect household.apply(:photo, called, called + 1)
+    == if is_in_time { none } else { Refusal.unwanted }
+  expect household.money == starting_money - if is_in_time { 2 } else { 0 }
 }

@@ -35,9 +35,12 @@ pub spec fn is_used_in_time(plan: Plan, paper: Paper, stamped: Int) -> Bool {
 }
 
 pub fn Plan.is_worth_buying(self, paper: Paper, stamped: Hour) -> Bool {
-  claim result == (paper == :permit or is_used_in_time(self, paper, stamped))
+  claim result
+    == (paper == :permit
+      or (is_booked(self, paper, stamped) and is_used_in_time(self, paper, stamped)))
 
   if paper == :permit { return true }  // It's used as soon as it's stamped.
+  if not @steps.any(step => step.paper == paper and step.stamped == stamped) { return false }
   var is_used = false
   for step in @steps {
     if step.called < stamped or not needs(step.paper).has(paper) { continue }
@@ -48,16 +51,19 @@ pub fn Plan.is_worth_buying(self, paper: Paper, stamped: Hour) -> Bool {
   is_used
 }
 
-test "a paper is worth buying if it lasts until its last use" {
+test "a paper is worth buying if the visit is booked, and it lasts until its last use" {
+  stamped = each(0..30)
   plan = Plan {
     steps: [
+      Step { paper: :id, relative: :otto, joins: none, called: 0, stamped },
       Step { paper: :sign, relative: :bea, joins: none, called: 18, stamped: 19 },
       Step { paper: :lemons, relative: :zed, joins: 22, called: 22, stamped: 24 },
     ],
   }
 
-  stamped = each(0..30)
   expect plan.is_worth_buying(:id, stamped) == (9 <= stamped <= 22)
+  expect not plan.is_worth_buying(:id, stamped + 1)
   expect not plan.is_worth_buying(:photo, stamped)
+  expect not Plan { steps: [plan.steps[0]] }.is_worth_buying(:id, stamped)
   expect not Plan {}.is_worth_buying(:id, stamped)
 }

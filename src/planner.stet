@@ -27,11 +27,12 @@ fn orders_after(first: [Paper]) -> List<List<Paper>> {
 
 // A relative, who's free from some hour on, and may hold a number that's still waiting.
 data Helper { relative: Relative, free_from: Hour, place: Place? }
-data Place { window: Window, called: Hour, ends: Hour }
+data Place { window: Window, paper: Paper?, called: Hour, ends: Hour }
 
 // What a family has to work with.
 data Outlook {
   now: Hour,
+  next_turn: Hour,  // The first hour in which the family can still move.
   money: Int,
   held: Folder,
   coming: Folder,  // These are paid for, and not yet stamped.
@@ -51,11 +52,15 @@ pub spec fn needs_no_move_before(office: Office, step: Step, hour: Int) -> Bool 
   }
 }
 
-// The plan has no steps if the permit is already paid for, or if no order worked.
-pub fn make_plan(office: Office, family: Family) -> Plan {
+// The plan has no steps if the permit is already paid for, or if no order worked. A family that
+// has had its turn in this hour can't move again until the next.
+pub fn make_plan(office: Office, family: Family, has_moved: Bool = false) -> Plan {
   claim every step in result.steps { step.relative.family == family }
+  claim if has_moved {
+    every step in result.steps { needs_no_move_before(office, step, office.now + 1) }
+  }
 
-  outlook = survey(office, family)
+  outlook = survey(office, family, has_moved)
   if outlook.coming.is_due_after(:permit, office.now) { return Plan {} }
   orders.filter_map(order => outlook.schedule(order)).min_by(plan => rank(plan)) else Plan {}
 }
@@ -66,10 +71,19 @@ fn rank(plan: Plan) -> (Int, Int, Int) {
   (finish, plan.steps.sum(step => step.paper.fee), plan.steps.sum(step => step.called))
 }
 
-fn survey(office: Office, family: Family) -> Outlook {
+fn survey(office: Office, family: Family, has_moved: Bool) -> Outlook {
   claim every helper in result.helpers { helper.relative.family == family }
+  claim result.next_turn == if has_moved { office.now + 1 } else { office.now }
+  claim every helper in result.helpers {
+    if helper.place is some(place) {
+      any ticket in office.lines.tickets {
+        ticket.holder == helper.relative and ticket.paper == place.paper
+      }
+    }
+  }
 
   now = office.now
+  next_turn = if has_moved { now + 1 } else { now }
   var coming = Folder {}, helpers = List<Helper>()
   for relative in family.relatives() {
     var helper = Helper { relative, free_from: now, place: none }
@@ -79,6 +93,7 @@ fn survey(office: Office, family: Family) -> Outlook {
       if ticket.visit is none {
         helper.place = Place {
           window: ticket.window,
+          paper: ticket.paper,
           called: office.lines.expected_call(ticket, now),
           ends,
         }
@@ -94,19 +109,35 @@ fn survey(office: Office, family: Family) -> Outlook {
   helpers.sort_by(helper => helper.place is not none)
   household = office.household(family)
   openings = Window.all.map(window => office.lines.next_opening(window, now))
-  Outlook { now, money: household.money, held: household.folder, coming, helpers, openings }
+  Outlook {
+    now,
+    next_turn,
+    money: household.money,
+    held: household.folder,
+    coming,
+    helpers,
+    openings,
+  }
 }
 
 // Nobody can leave the window, and a rival sees a complaint through.
 pub fn is_committed(ticket: Ticket) -> Bool { ticket.visit is not none or ticket.has_complaint }
 
-spec fn Outlook.has_helper(self, relative: Relative) -> Bool {
-  any helper in @helpers { helper.relative == relative }
+// Whether one of the helpers can take a step, with no move before the family's next turn.
+spec fn Outlook.allows(self, step: Step) -> Bool {
+  any helper in @helpers {
+    helper.relative == step.relative
+      and if step.joins is some(joins) {
+        joins >= @next_turn
+      } else {
+        helper.place is some(place) and (place.paper == step.paper or step.called >= @next_turn)
+      }
+  }
 }
 
 fn Outlook.schedule(self, order: [Paper]) -> Plan? {
   claim if result is some(plan) {
-    every step in plan.steps { @has_helper(step.relative) }
+    every step in plan.steps { @allows(step) }
   }
 
   // For each paper to be bought, the earliest hour to ask for it.
@@ -164,7 +195,7 @@ fn Outlook.earliest_step(
   steps: [Step],
   booked: Folder,
 ) -> Step {
-  claim @has_helper(result.relative)
+  claim @allows(result)
 
   var hour = earliest
   loop {
@@ -188,6 +219,7 @@ fn Outlook.step_from_place(self, paper: Paper, called: Hour, steps: [Step]) -> S
     place = helper.place else continue
     if place.window == paper.window
         and place.called == called
+        and (place.paper == paper or called >= @next_turn)
         and @is_idle(helper.relative, @now, place.ends, steps) {
       return Step { paper, relative: helper.relative, joins: none, called, stamped: place.ends }
     }
@@ -198,7 +230,10 @@ fn Outlook.step_from_place(self, paper: Paper, called: Hour, steps: [Step]) -> S
 
 fn Outlook.step_from_new_number(self, paper: Paper, called: Hour, steps: [Step]) -> Step? {
   window = paper.window
-  if called < @openings[Int(window)] or window.is_at_lunch(called) { return none }
+  if called < @next_turn or called < @openings[Int(window)] or window.is_at_lunch(called) {
+    return none
+  }
+
   stamped = window.finish(called, window.pace)
   if steps.any(
     step => step.paper.window == window and step.called < stamped and called < step.stamped
@@ -207,7 +242,7 @@ fn Outlook.step_from_new_number(self, paper: Paper, called: Hour, steps: [Step])
   }
 
   // It's safer to take the number at once, unless that would get it called too soon.
-  earliest = if called == @opening_after(window, steps) { @now } else { called }
+  earliest = if called == @opening_after(window, steps) { @next_turn } else { called }
   for joins in [earliest, called] {
     for helper in @helpers {
       if helper.free_from <= joins and @is_idle(helper.relative, joins, stamped, steps) {
@@ -219,11 +254,11 @@ fn Outlook.step_from_new_number(self, paper: Paper, called: Hour, steps: [Step])
   none
 }
 
-// When a number that's taken now would be called, behind those that these steps take now.
+// When a number that's taken at once would be called, behind those that these steps take then.
 fn Outlook.opening_after(self, window: Window, steps: [Step]) -> Hour {
-  var opening = @openings[Int(window)]
+  var opening = max(@openings[Int(window)], window.next_open(@next_turn))
   for step in steps {
-    if step.paper.window == window and step.joins == @now {
+    if step.paper.window == window and step.joins == @next_turn {
       opening = max(opening, window.next_open(step.stamped))
     }
   }

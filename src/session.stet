@@ -76,7 +76,7 @@ fn Session.obey(edit self, command: Command) -> Text {
     :complain(who, window) => @order(who, :complain(who, window else @window_of(who)))
     :wait(hours) => @wait(hours)
     :look => board.draw(@game.office)
-    :plans => advice.rival_plans(@game.office)
+    :plans => advice.rival_plans(@game.office, @game.leaders())
     :hint => advice.hint(@game.office)
     :help => help
     :quit => {

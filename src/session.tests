@@ -18,7 +18,7 @@ test "look, plans, hint and help only answer, and change nothing" {
   var session = Session(1)
   office = copy session.game.office
   expect session.respond("look") == board.draw(office)
-  expect session.respond("plans") == advice.rival_plans(office)
+  expect session.respond("plans") == advice.rival_plans(office, [])
   expect session.respond("hint") == advice.hint(office)
   expect session.respond("help") == help
   expect session.game.office == office and not session.is_over
