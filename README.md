@@ -59,7 +59,7 @@ with well-aimed complaints, about one in three.
 
 The claims on `Office.play` say what a move does, and those on `Office.pass_hour` what an hour does,
 in the terms of src/clerks.stet. Those in src/game.stet and src/main.stet say that no other code
-calls or drops a number, takes a fee or gives a stamp.
+makes a move, calls or drops a number, takes a fee or gives a stamp.
 
 The proofs take the tables of papers, windows and relatives as given, along with the allowance, the
 number of forms and the length of a complaint. Tests check those. No proof says that the program

@@ -31,6 +31,10 @@ pub fn Game.new(seed: u64) -> Game {
 pub fn Game.play(edit self, move: Move) {
   proved require mover(move).family == :you
 
+  // An order makes the move that was ordered, and no other.
+  claim Office.play.calls.size == 1
+  claim before Office.play(_, made) { made == move }
+
   @office.play(move)
 }
 

@@ -21,6 +21,10 @@ claim never uses Household.collect_allowance except [Office.pass_hour]
 claim never uses Office.pass_hour except [Game.end_turn]
 claim never uses rival.take_turn except [Game.end_turn]
 
+// Moves are only made by the player's orders and in a rival's turn. `scheduled_moves` tries them on
+// a copy.
+claim never uses Office.play except [Game.play, rival.take_turn, rival.scheduled_moves]
+
 // A seed that's picked for the player is short enough to type again.
 const picked_seeds = 100_000
 
