@@ -1,4 +1,5 @@
 import ./office { News }
+import ./positions
 import ./rival { scheduled_moves }
 
 // Carries out a plan without ever revising it, and returns when the stand opened. By then every
@@ -116,4 +117,16 @@ test "a family that has paid for its permit plans nothing more" {
   while office.lines.ticket_of(holder)?.visit is none { office.pass_hour() }
   expect office.lines.ticket_of(holder)?.visit?.is_approved == true
   expect make_plan(office, :crabb).steps == []
+}
+
+fn fees(plan: Plan) -> Int { plan.steps.sum(step => step.paper.fee) }
+
+// The two seldom conflict. This is the only such position in 1,200 games.
+test "a family would rather open sooner than pay less" {
+  office = positions.after_hints(782, 10)
+  outlook = survey(office, :crabb, has_moved: false)
+  others = orders.filter_map(order => outlook.schedule(order))
+  plan = make_plan(office, :crabb)
+  expect others.any(other => fees(other) < fees(plan))
+  expect plan.finish() == others.filter_map(other => other.finish()).min()
 }

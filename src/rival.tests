@@ -1,4 +1,5 @@
 import random
+import ./positions
 import ./windows { Window }
 
 test "a rival's complaint always sets the player back" (seed: u8) {
@@ -123,4 +124,16 @@ test "a rival makes the complaint that gains it most, and none that costs it as 
   take_turn(edit office, :crabb)
   expect office.forms_left(:crabb) == if gain > 0 { 1 } else { 2 }
   expect players_lag(office, :crabb) == lag + gain
+}
+
+test "a rival doesn't make a complaint that only helps itself" {
+  office = positions.after_hints(592, 12)
+  move: Move = :complain(:hal, :health)
+  var after = copy office
+  after.play(move)
+  expect possible_complaints(office, :pruitt, make_plan(office, :you)).has(move)
+  expect make_plan(after, :you).finish() == make_plan(office, :you).finish()
+  expect players_lag(office, :pruitt) <= 0
+    and players_lag(after, :pruitt) > players_lag(office, :pruitt)
+  expect best_complaint(office, :pruitt) is none
 }
