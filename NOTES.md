@@ -8,7 +8,8 @@ SPEC.md is a short brief, so these were decided here.
   looks at it. It may expire while the clerk works. At its expiry hour it's already expired.
 - **How does a slow request get "in front of you" if lines are served in order?** Nobody cuts in.
   A rival adds a complaint to a number that's already ahead of yours, or takes a number just
-  before you were going to.
+  before you were going to. It guesses that by planning for you, so it may complain even if you
+  never stand in a line. The alternative is to complain only ahead of a number that you hold.
 - **What's a rival's "current plan"?** The one that it makes in the hour when it would pay, after
   everybody has moved, so it can't count on another move in that hour. A rival makes a new plan
   every hour, and a later one can still let the paper go to waste. That's nearly always because the
