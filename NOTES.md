@@ -2,19 +2,11 @@
 
 ## Open questions about the spec
 
-SPEC.md is a short brief, so these were decided here.
-
-- **When does a paper have to be valid?** When the number is called, which is when the clerk
-  looks at it. It may expire while the clerk works. At its expiry hour it's already expired.
-- **How does a slow request get "in front of you" if lines are served in order?** Nobody cuts in.
-  A rival adds a complaint to a number that's already ahead of yours, or takes a number just
-  before you were going to. It guesses that by planning for you, so it may complain even if you
-  never stand in a line. The alternative is to complain only ahead of a number that you hold.
-- **What's a rival's "current plan"?** The one that it makes in the hour when it would pay, after
-  everybody has moved, so it can't count on another move in that hour. A rival makes a new plan
-  every hour, and a later one can still let the paper go to waste. That's nearly always because the
-  lines have changed, but about one payment in 10,000 is wasted when they haven't. The alternative
-  is for a rival to keep its last plan for as long as that's still the best.
+- **Is a relative "stuck" when only a later errand would never start?** Yes, wherever it is on the
+  list. So a `wait N` stops at each stamp of a relative whose last errand is hopeless, even though
+  the next one could start.
+- **Is a newly stuck relative reported in the hour when somebody opens?** No, since there's no next
+  turn to be stuck at.
 
 ## Rules that must always hold
 
@@ -27,6 +19,10 @@ SPEC.md is a short brief, so these were decided here.
 5. A family pays only the listed fee, only for a paper that's approved, and never goes into debt.
 6. Rivals move by the same rules as I do: one turn an hour, with their own relatives.
 7. The game goes on until somebody opens for business, and somebody does even if I only wait.
+8. An errand list only does what I could have typed: the game goes exactly as if I had given those
+   orders just before each hour's wait.
+9. `schedule` changes nothing, and comes true to the hour for as long as its assumptions hold.
+10. A game with no lists prints what it did before there were lists, apart from `help`.
 
 ## Other rules that a player would notice
 
@@ -36,6 +32,8 @@ SPEC.md is a short brief, so these were decided here.
   If several are called in one hour, it pays in the order that the board lists the windows.
 - Papers belong to the whole family, and are shown and not handed over. A new copy replaces the
   old one when it's stamped.
+- A paper has to be valid when the number is called, and may expire while the clerk works. At its
+  expiry hour it's already expired.
 - A visit gets one paper. A refusal costs no money, but takes the clerk an hour, and the place is
   lost. So does a rival's change of mind at the window.
 - Lunch stops a clerk from calling numbers, and interrupts a visit that has begun.
@@ -47,11 +45,26 @@ SPEC.md is a short brief, so these were decided here.
   three people in it.
 - A family that has paid for its permit plans nothing more, and no rival complains about you once
   you have.
+- A rival's "current plan" is the one that it makes in the hour when it would pay, after everybody
+  has moved. It plans afresh every hour, so a later plan can still let the paper go to waste.
+- Nobody cuts in. A rival adds a complaint to a number that's already ahead of yours, or takes one
+  just before it guesses that you will, so it may complain even if you're in no line.
 - Rivals see your papers and your places. They only aim complaints at you, and only when they
   reckon that it delays you more than them. The Pruitts do so if you're level with them or ahead,
   and the Crabbs even if you're up to 3 hours behind.
 - `wait N` stops early when one of your visits ends, a paper of yours expires, or a rival complains.
+  But it goes on past the stamp of a relative who has errands left and isn't stuck. It also stops,
+  and says so after the other news, when a relative is stuck who wasn't an hour before.
 - Your relatives' forecasts assume that nobody moves, and that strangers and rivals get a full
   visit. They allow for your own family's fees, stamps and refusals. A window's "next opening"
   assumes a full visit for everybody.
+- An errand's time is fixed when the list is typed, as the next such office hour, counting this one.
+  A line with several mistakes is refused for the first, reading from the left.
+- At the end of each of your turns, Gran, Uncle and Kid are each considered once, in that order. One
+  who's in no line starts their first errand: once its time has come, or if it has none, when that
+  adds BUT to none of your forecasts. A forecast that already says BUT holds nobody back.
+- An errand leaves its list for good when it starts. Typed orders leave lists alone, and rivals and
+  `hint` don't see them.
+- `schedule` makes the forecasts' assumptions, and ignores the game's end. A bare complaint or a
+  visit that has begun has no row, but a permit that's already paid for still opens the stand.
 - Commands ignore case, and `send` may come before `gran address`. The end of input ends the game.
