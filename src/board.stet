@@ -1,6 +1,7 @@
 // Draws the office: the lines, everybody's papers, and how things stand for your relatives.
 import unicode
 import ./clock { date }
+import ./errands { ErrandLists }
 import ./forecast { forecast }
 import ./lines { Ticket }
 import ./office { Office }
@@ -10,10 +11,10 @@ import ./windows { Window }
 
 const width = 79
 
-pub fn draw(office: Office) -> Text {
+pub fn draw(office: Office, lists: ErrandLists) -> Text {
   heading = "=== {date(office.now)} ".pad_end(width, '=')
   queues = Window.all.map(window => queue(office, window)).join("\n")
-  "{heading}\n{queues}\n\n{paper_table(office)}\n{relative_table(office)}"
+  "{heading}\n{queues}\n\n{paper_table(office)}\n{relative_table(office, lists)}"
 }
 
 fn queue(office: Office, window: Window) -> Text {
@@ -85,10 +86,15 @@ fn rival_row(office: Office, family: Family) -> List<Text> {
   ["{family.surname}s", "${household.money}", held]
 }
 
-fn relative_table(office: Office) -> Text {
+fn relative_table(office: Office, lists: ErrandLists) -> Text {
   forms = office.forms_left(:you).with_noun("complaint form", "complaint forms")
-  rows = Family.you.relatives()
-    .map(relative => "  {relative.title.pad_end(6)}{status(office, relative)}")
+  var rows = List<Text>()
+  for relative in Family.you.relatives() {
+    rows.push("  {relative.title.pad_end(6)}{status(office, relative)}")
+    names = lists.of(relative).map(errand => errand.text())
+    if not names.is_empty() { rows.push("        then {names.join(", ")}") }
+  }
+
   "You have ${office.household(:you).money} and {forms}.\n{rows.join("\n")}"
 }
 

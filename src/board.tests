@@ -14,7 +14,7 @@ test "the board shows lines, papers and relatives" {
   office.play(:send(:kid, :tax))
   office.play(:send(:gran, :sidewalk))
   office.pass_hour()
-  expect draw(office) == """
+  expect draw(office, ErrandLists()) == """
     === Mon 12:00 =================================================================
     PHOTOS   Mr. Flash, 1h each, AT LUNCH 12-13    next opening Mon 13:00
     RECORDS  Mrs. Dewey, 2h each, lunch 13-14      next opening Tue 12:00
@@ -92,8 +92,10 @@ test "a long line wraps" {
   var office = Office()
   for relative in Relative.all { office.play(:send(relative, :sidewalk)) }
   office.play(:complain(:viv, :zoning))
-  expect draw(office).lines().all(line => line.size <= width)
-  expect Relative.all.all(relative => draw(office).contains("{relative.title}: sidewalk"))
+  expect draw(office, ErrandLists()).lines().all(line => line.size <= width)
+  expect Relative.all.all(
+    relative => draw(office, ErrandLists()).contains("{relative.title}: sidewalk")
+  )
 }
 
 test "a paper shows as valid in its last hour, and not in the next" {

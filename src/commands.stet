@@ -1,4 +1,6 @@
 // Reads what the player types.
+import ./clock { HourOfWeek }
+import ./errands { Request, max_errands }
 import ./papers { Paper }
 import ./people { Family, Relative }
 import ./windows { Window }
@@ -9,6 +11,8 @@ pub type Command =
   | send(Relative, Paper)
   | leave(Relative)
   | complain(Relative, Window?)
+  | set_errands(Relative, List<Request>)
+  | show_errands(Relative)
   | wait(Hours)
   | look
   | plans
@@ -22,6 +26,8 @@ pub table BadCommand | message: Str {
   unknown_paper      | "There's no such paper. The board lists them under PAPER."
   unknown_window     | "The windows are photos, records, health, zoning and permits."
   bad_hours          | "Say how many whole hours to wait, as in: wait 3"
+  bad_time           | "Give an office hour, as in: at tue 10"
+  too_many_errands   | "A list holds at most {max_errands} errands."
 }
 
 pub fn parse(line: Str) -> Command {
@@ -31,7 +37,8 @@ pub fn parse(line: Str) -> Command {
   }
 
   lowered = line.lower_ascii()
-  match lowered.words().list() {
+  words = lowered.words().list()
+  match words {
     [] | ["wait"] => :wait(1)
     ["wait", hours] => :wait(parse_hours(hours))
     ["look"] => :look
@@ -43,6 +50,9 @@ pub fn parse(line: Str) -> Command {
     ["leave", who] => :leave(parse_relative(who))
     ["complain", who] => :complain(parse_relative(who), none)
     ["complain", who, window] => :complain(parse_relative(who), parse_window(window))
+    ["errands", who] => :show_errands(parse_relative(who))
+    ["errands", who, "none"] => :set_errands(parse_relative(who), [])
+    ["errands", who, ..] => :set_errands(parse_relative(who), parse_requests(words[2..]))
     [who, paper] if Relative.from_name(who) is not none =>
       :send(parse_relative(who), parse_paper(paper))
     else => fail BadCommand.unknown_command
@@ -64,6 +74,30 @@ fn parse_hours(word: Str) -> Hours {
   Hours.of(hours) else fail BadCommand.bad_hours
 }
 
+// Reads papers, each of which may be followed by a time, as in "photo id at tue 10 tax".
+fn parse_requests(words: [Str]) -> List<Request> {
+  var requests = List<Request>(), rest = words
+  while rest is [name, ..] {
+    paper = parse_paper(name)
+    if requests.size == max_errands { fail BadCommand.too_many_errands }
+    if rest is [_, "at", ..] {
+      requests.push(Request { paper, at: parse_time(rest[2..]) else fail BadCommand.bad_time })
+      rest = rest[4..]
+    } else {
+      requests.push(Request { paper, at: none })
+      rest = rest[1..]
+    }
+  }
+
+  requests
+}
+
+// Reads the first two words, as in "tue 10" or "tue 10:00".
+fn parse_time(words: [Str]) -> HourOfWeek? {
+  [weekday, time, ..] = words else return none
+  clock.hour_of_week(weekday, try time.trim_suffix(":00").parse_digits(10))
+}
+
 expect parse("") == :wait(1)
 expect parse("wait 3") == :wait(3)
 expect parse("  Send GRAN\tphoto ") == :send(:gran, :photo)
@@ -78,3 +112,40 @@ expect parse("complain kid mayor") fails :unknown_window
 expect parse("wait 0") fails :bad_hours
 expect parse("wait 99999999999999999999") fails :bad_hours
 expect parse("bribe clerk") fails :unknown_command
+
+expect parse("errands kid") == :show_errands(:kid)
+expect parse("errands kid none") == :set_errands(:kid, [])
+
+expect parse("errands gran id AT Tue 10:00 id")
+  == :set_errands(:gran, [Request { paper: :id, at: 9 }, Request { paper: :id, at: none }])
+
+expect parse("errands") fails :unknown_command
+expect parse("errands bea visa") fails :unknown_relative
+expect parse("errands gran none photo") fails :unknown_paper
+expect parse("errands gran at tue 10") fails :unknown_paper
+expect parse("errands gran photo at tue 10 at wed 10") fails :unknown_paper
+
+test "an errand's time has to be an office hour" {
+  time = each(
+    "",
+    "tue",
+    "10",
+    "tue id",
+    "sat 10",
+    "tue 8",
+    "tue 17",
+    "tue 10:30",
+    "tue 10:00:00",
+    "tue :00",
+    "tue -10",
+    "tue 9223372036854775807",
+    "tue 99999999999999999999",
+  )
+  expect parse("errands gran photo at {time}") fails :bad_time
+}
+
+test "a list holds twelve errands, with or without times" {
+  errand = each(" photo", " photo at mon 9")
+  expect parse("errands gran{errand.repeat(12)}") is :set_errands(_, list) and list.size == 12
+  expect parse("errands gran{errand.repeat(13)}") fails :too_many_errands
+}

@@ -19,6 +19,7 @@ pub table Relative | family: Family | title: Str {
 }
 
 pub const family_count = Family.all.size
+pub const relative_count = Relative.all.size
 pub const rivals: [Family] = [:crabb, :pruitt]
 
 pub fn Family.relatives(self) -> List<Relative> {

@@ -3,6 +3,7 @@ import ./advice
 import ./board
 import ./clock { date }
 import ./commands { BadCommand, Command }
+import ./errands { ErrandLists, max_errands }
 import ./game { Game }
 import ./household { daily_allowance }
 import ./lines { complaint_hours }
@@ -29,6 +30,9 @@ const help = """
     leave WHO            give up a place in line
     complain WHO         make that visit {complaint_hours}h longer, to hold up whoever is behind
     complain WHO WINDOW  take a number just to complain
+    errands WHO LIST     replace that relative's list of up to {max_errands} errands, as in
+                         "errands gran photo id at tue 10 tax"
+    errands WHO          repeat the list, or with "none" after it, empty it
     wait, or just Enter  let an hour pass
     wait N               let N hours pass, or fewer if there's news for you
     plans                peek at the rivals' schedules
@@ -42,13 +46,17 @@ const help = """
   and each morning brings ${daily_allowance}. The families take turns to move first in an hour.
   """
 
-pub type Session { game: Game, pub readonly is_over: Bool = false }
+pub type Session {
+  game: Game,
+  lists: ErrandLists = ErrandLists(),
+  pub readonly is_over: Bool = false,
+}
   // The game stops as soon as somebody opens for business.
   claim @is_over or not @game.office.has_permit()
 
 pub fn Session.new(seed: u64) -> Session { Session { game: Game(seed) } }
 
-pub fn Session.greeting(self) -> Text { "{welcome}\n\n{board.draw(@game.office)}" }
+pub fn Session.greeting(self) -> Text { "{welcome}\n\n{@draw_board()}" }
 
 pub fn Session.respond(edit self, line: Str) -> Text {
   proved require not @is_over
@@ -74,8 +82,13 @@ fn Session.obey(edit self, command: Command) -> Text {
     :send(who, paper) => @order(who, :send(who, paper))
     :leave(who) => @order(who, :leave(who))
     :complain(who, window) => @order(who, :complain(who, window else @window_of(who)))
+    :set_errands(who, requests) => {
+      @lists.assign(who, requests, @game.office.now)
+      @recite_errands(who)
+    }
+    :show_errands(who) => @recite_errands(who)
     :wait(hours) => @wait(hours)
-    :look => board.draw(@game.office)
+    :look => @draw_board()
     :plans => advice.rival_plans(@game.office, @game.leaders())
     :hint => advice.hint(@game.office)
     :help => help
@@ -84,6 +97,13 @@ fn Session.obey(edit self, command: Command) -> Text {
       "You go home and drink the lemonade yourselves."
     }
   }
+}
+
+fn Session.draw_board(self) -> Text { board.draw(@game.office, @lists) }
+
+fn Session.recite_errands(self, who: Relative) -> Text {
+  names = @lists.of(who).map(errand => errand.text())
+  "{who.title}'s errands: {if names.is_empty() { "none" } else { names.join(", ") }}."
 }
 
 fn Session.window_of(self, who: Relative) -> Window {
@@ -114,7 +134,7 @@ fn Session.wait(edit self, hours: Int) -> Text {
     if news.any(item => is_for_player(item.event)) { break }
   }
 
-  reports.push("\n{board.draw(@game.office)}")
+  reports.push("\n{@draw_board()}")
   reports.join("\n")
 }
 

@@ -17,7 +17,7 @@ test "orders are answered with a forecast, and mistakes with a reason" {
 test "look, plans, hint and help only answer, and change nothing" {
   var session = Session(1)
   office = copy session.game.office
-  expect session.respond("look") == board.draw(office)
+  expect session.respond("look") == board.draw(office, ErrandLists())
   expect session.respond("plans") == advice.rival_plans(office, [])
   expect session.respond("hint") == advice.hint(office)
   expect session.respond("help") == help
@@ -130,5 +130,40 @@ test "following the hints wins some games, and loses some to each rival" {
     won = endings.filter(ending => ending.contains("The {family.surname}s open their stand"))
     expect not won.is_empty()
     expect won.all(ending => ending.ends_with("You win!") == (family == :you))
+  }
+}
+
+test "a list is replaced, repeated and emptied, and shown on the board" {
+  var session = Session(3)
+  expect session.respond("errands gran") == "GRAN's errands: none."
+  expect session.respond("errands gran sign") == "GRAN's errands: sign."
+  answer = "GRAN's errands: photo, photo at Tue 10:00, address."
+  expect session.respond("ERRANDS Gran photo photo at tue 10 address") == answer
+  expect session.respond("errands gran") == answer
+  expect session.respond("look").ends_with("""
+    .
+      GRAN  is free
+            then photo, photo at Tue 10:00, address
+      UNCLE is free
+      KID   is free
+    """)
+
+  expect session.respond("errands gran none") == "GRAN's errands: none."
+  expect session.respond("look") == Session(3).draw_board()
+}
+
+test "an errand's time is the next such hour, counting this one" {
+  var session = Session(3)
+  _ = session.respond("wait 2")
+  expect session.respond("errands uncle recipe at mon 10:00 photo at mon 11")
+    == "UNCLE's errands: recipe at Mon 10:00 wk2, photo at Mon 11:00."
+}
+
+test "refused lines and typed orders leave a list alone" {
+  var session = Session(3)
+  answer = session.respond("errands gran photo id")
+  for line in ["errands gran tax visa", "errands gran tax at tue", "gran photo", "leave gran"] {
+    _ = session.respond(line)
+    expect session.respond("errands gran") == answer
   }
 }
