@@ -1,6 +1,7 @@
 // Please Take a Number: reads the player's lines, and prints the session's answers.
 import cli
 import io
+import ./errands { ErrandLists }
 import ./game { Game }
 import ./household { Household }
 import ./lines { Lines }
@@ -21,9 +22,14 @@ claim never uses Household.collect_allowance except [Office.pass_hour]
 claim never uses Office.pass_hour except [Game.end_turn]
 claim never uses rival.take_turn except [Game.end_turn]
 
-// Moves are only made by the player's orders and in a rival's turn. `scheduled_moves` tries them on
-// a copy.
-claim never uses Office.play except [Game.play, rival.take_turn, rival.scheduled_moves]
+// Moves are only made by the player's orders and in a rival's turn. The other functions here can
+// only read the game's office, and try their moves on a copy.
+claim never uses Office.play except [
+  Game.play,
+  rival.take_turn,
+  rival.scheduled_moves,
+  ErrandLists.take_orders,
+]
 
 // A seed that's picked for the player is short enough to type again.
 const picked_seeds = 100_000

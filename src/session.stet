@@ -41,6 +41,8 @@ const help = """
 
   You can take a number with no papers at all. But when it's called, you need
   the fee and a valid copy of everything under NEEDS. You keep what you show.
+  As your turn ends, a relative who's in no line starts their next errand: when
+  its time has come, or if it has none, once that adds no BUT to your forecasts.
   A complaint uses up a form, and you may make only one a day.
   The office is open 9:00 to 17:00. Overnight, lines stay and papers don't age,
   and each morning brings ${daily_allowance}. The families take turns to move first in an hour.
@@ -123,6 +125,7 @@ fn Session.wait(edit self, hours: Int) -> Text {
 
   var reports = List<Text>()
   for _ in 0..hours {
+    for order in @lists.take_orders(@game.office) { @game.play(order) }
     @game.end_turn()
     news = @game.take_news()
     reports.append(news.filter_map(item => narration.report(item)))

@@ -167,3 +167,22 @@ test "refused lines and typed orders leave a list alone" {
     expect session.respond("errands gran") == answer
   }
 }
+
+test "an errand is in the news, and is gone for good even if it's refused or given up" {
+  var session = Session(3)
+  _ = session.respond("errands gran sidewalk at mon 9")
+  _ = session.respond("errands kid id at mon 9 photo")
+  news = session.respond("wait").lines()
+  expect news[0] == "Mon 9:00   GRAN takes a number at Zoning, for sidewalk."
+  expect news[1] == "Mon 9:00   KID takes a number at Photos, for id."
+  expect news.has("Mon 10:00  KID is free again.")
+  expect session.respond("errands kid") == "KID's errands: photo."
+  _ = session.respond("leave gran")
+  expect session.respond("errands gran") == "GRAN's errands: none."
+}
+
+test "hint and plans don't see the lists" {
+  var session = Session(3), bare = Session(3)
+  _ = session.respond("errands gran address sidewalk")
+  for line in ["hint", "plans"] { expect session.respond(line) == bare.respond(line) }
+}

@@ -1,0 +1,70 @@
+import ./commands
+
+// Lists as the player would type them on Monday at 9:00, each as in "gran photo id".
+pub fn lists_of(lines: [Str]) -> ErrandLists {
+  var lists = ErrandLists()
+  for line in lines {
+    :set_errands(who, requests) = commands.parse("errands {line}") else panic("that's not a list")
+    lists.assign(who, requests, 0)
+  }
+
+  lists
+}
+
+test "each free relative starts one errand, which leaves the list" {
+  var lists = lists_of(["kid recipe", "uncle photo", "gran photo address"]), office = Office()
+  office.play(:send(:uncle, :photo))
+  expect lists.take_orders(office) == [:send(:gran, :photo), :send(:kid, :recipe)]
+  expect lists == lists_of(["uncle photo", "gran address"])
+}
+
+test "an errand with a time waits for it, and then starts whatever the forecast" {
+  var lists = lists_of(["gran permit at mon 11 photo"]), office = Office()
+  hour = each(0..5)
+  for _ in 0..hour { office.pass_hour() }
+  expect lists.take_orders(office) == if hour >= 2 { [Move.send(:gran, :permit)] } else { [] }
+}
+
+test "an errand that would be refused waits, and holds up the rest of its list" {
+  var lists = lists_of(["gran id photo"])
+  expect lists.take_orders(Office()).is_empty()
+  expect lists == lists_of(["gran id photo"])
+}
+
+test "a relative can count on one who's considered earlier, and not on a later one" {
+  var office = Office()
+  office.admit_stranger(:zoning)
+  var lists = lists_of(["gran address", "kid sidewalk"])
+  expect lists.take_orders(office) == [:send(:gran, :address), :send(:kid, :sidewalk)]
+  lists = lists_of(["gran sidewalk", "kid address"])
+  expect lists.take_orders(office) == [:send(:kid, :address)]
+}
+
+test "an errand waits if it would spend another relative's fee, unless it has a time" {
+  var office = Office()
+  while office.household(:you).money > 2 {
+    for (who, paper) in [(Relative.gran, Paper.photo), (:uncle, :address), (:kid, :recipe)] {
+      if office.lines.find(who) is none { office.play(:send(who, paper)) }
+    }
+
+    office.pass_hour()
+  }
+
+  office.play(:send(:kid, :recipe))
+  var lists = lists_of(["gran photo"])
+  expect lists.take_orders(office).is_empty()
+  lists = lists_of(["gran photo at mon 9"])
+  expect lists.take_orders(office) == [:send(:gran, :photo)]
+}
+
+test "a forecast that already says BUT holds nobody back" {
+  var lists = lists_of(["kid photo"]), office = Office()
+  office.play(:send(:gran, :permit))
+  expect lists.take_orders(office) == [:send(:kid, :photo)]
+}
+
+test "an errand that would be refused waits, even if another forecast already says BUT" {
+  var lists = lists_of(["kid sidewalk"]), office = Office()
+  office.play(:send(:gran, :permit))
+  expect lists.take_orders(office).is_empty()
+}
