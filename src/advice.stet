@@ -1,21 +1,45 @@
-// Shows the planner's work: the rivals' schedules, and a hint for the player.
+// Shows what lies ahead: each family's schedule, and a hint for the player.
 import unicode
 import ./clock { date }
+import ./narration
 import ./office { Move, Office }
 import ./people { Family, rivals }
 import ./plan { Plan, Step }
 import ./planner { make_plan }
 import ./rival { scheduled_moves }
+import ./schedule { Application, Schedule }
 
 // The leaders are those who have already had their turn in this hour.
 pub fn rival_plans(office: Office, leaders: [Family]) -> Text {
   rivals
-    .map(family => schedule(family, make_plan(office, family, has_moved: leaders.has(family))))
+    .map(family => rival_plan(family, make_plan(office, family, has_moved: leaders.has(family))))
     .join("\n\n")
 }
 
-fn schedule(family: Family, plan: Plan) -> Text {
+fn rival_plan(family: Family, plan: Plan) -> Text {
   if plan.steps.is_empty() { return "The {family.surname}s have nothing more planned." }
+  timetable(family, plan.steps.map(step => application_for(step)))
+}
+
+fn application_for(step: Step) -> Application {
+  Step { paper, relative, joins, called, stamped } = step
+  Application { paper, relative, joins, called, stamped }
+}
+
+pub fn players_schedule(ahead: Schedule) -> Text {
+  var parts = List<Text>()
+  if not ahead.applications.is_empty() { parts.push(timetable(:you, ahead.applications)) }
+  for who in Family.you.relatives() {
+    if ahead.stuck_at(who) is some(errand) { parts.push(narration.stuck(who, errand.paper)) }
+  }
+
+  parts.push(
+    if ahead.opens is some(hour) { "You would open on {date(hour)}." } else { "You wouldn't open." }
+  )
+  parts.join("\n")
+}
+
+fn timetable(family: Family, applications: [Application]) -> Text {
   heading: List<Text> = [
     "THE {family.surname.upper_ascii()}S",
     "PAPER",
@@ -24,13 +48,15 @@ fn schedule(family: Family, plan: Plan) -> Text {
     "STAMPED",
     "EXPIRES",
   ]
-  unicode.format_table([heading] + plan.steps.map(step => row(step)), []).trim_end()
+  unicode.format_table([heading] + applications.map(visit => row(visit)), []).trim_end()
 }
 
-fn row(step: Step) -> List<Text> {
-  joins = if step.joins is some(hour) { date(hour) } else { "in line" }
-  expires = if step.paper == :permit { "" } else { date(step.paper.expiry(step.stamped)) }
-  [step.relative.title, step.paper.name, joins, date(step.called), date(step.stamped), expires]
+fn row(visit: Application) -> List<Text> {
+  joins = if visit.joins is some(hour) { date(hour) } else { "in line" }
+  cells: List<Text> = [visit.relative.title, visit.paper.name, joins, date(visit.called)]
+  stamped = visit.stamped else return cells + ["DENIED", ""]
+  expires = if visit.paper == :permit { "" } else { date(visit.paper.expiry(stamped)) }
+  cells + [date(stamped), expires]
 }
 
 // What a rival would do in the player's place, apart from complaining.

@@ -15,6 +15,7 @@ pub type Command =
   | show_errands(Relative)
   | wait(Hours)
   | look
+  | schedule
   | plans
   | hint
   | help
@@ -42,6 +43,7 @@ pub fn parse(line: Str) -> Command {
     [] | ["wait"] => :wait(1)
     ["wait", hours] => :wait(parse_hours(hours))
     ["look"] => :look
+    ["schedule"] => :schedule
     ["plans"] => :plans
     ["hint"] => :hint
     ["help"] => :help

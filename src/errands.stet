@@ -58,7 +58,7 @@ fn faces_refusal(office: Office, who: Relative) -> Bool {
   office.lines.ticket_of(who) is some(ticket) and forecast(office, ticket).refusal is not none
 }
 
-fn with_order(take office: Office, order: Move) -> Office {
+pub fn with_order(take office: Office, order: Move) -> Office {
   office.play(order) catch _ {
     panic("a relative who's in no line can always take a number")
   }

@@ -1,7 +1,7 @@
 // Who's standing where. This module only keeps order, and never looks at anybody's papers.
 import ./clock { Hour }
 import ./papers { Paper }
-import ./people { Relative }
+import ./people { Family, Relative }
 import ./windows { Window }
 
 // What a complaint adds to a visit.
@@ -88,6 +88,13 @@ pub fn Lines.leave(edit self, at: Int) { _ = @tickets.remove(at) }
 pub fn Lines.change_paper(edit self, at: Int, paper: Paper?) { @tickets[at].paper = paper }
 
 pub fn Lines.add_complaint(edit self, at: Int) { @tickets[at].has_complaint = true }
+
+// Puts a stranger in the place of each rival.
+pub fn Lines.forget_rivals(edit self) {
+  for edit ticket in @tickets {
+    if ticket.holder?.family != Family.you { ticket.holder = none }
+  }
+}
 
 // Brings whoever is first in a line to its window.
 pub fn Lines.call(edit self, window: Window, visit: Visit) {

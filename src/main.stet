@@ -7,19 +7,22 @@ import ./household { Household }
 import ./lines { Lines }
 import ./office { Office }
 import ./rival
+import ./schedule
 import ./session { Session }
 
 // The office's rules are proved of `play`, `admit_stranger` and `pass_hour`. These make sure that
 // no other code touches the lines, the money or the papers, and that only `end_turn` passes time.
+// `look_ahead` can only read the game's office, and passes time in a copy that it then drops.
 claim never uses Lines.join except [Office.play, Office.admit_stranger]
 claim never uses Lines.leave except [Office.play, Office.pass_hour]
 claim never uses Lines.change_paper except [Office.play]
 claim never uses Lines.add_complaint except [Office.play]
 claim never uses Lines.call except [Office.pass_hour]
+claim never uses Lines.forget_rivals except [schedule.look_ahead]
 claim never uses Household.apply except [Office.pass_hour]
 claim never uses Household.receive except [Office.pass_hour]
 claim never uses Household.collect_allowance except [Office.pass_hour]
-claim never uses Office.pass_hour except [Game.end_turn]
+claim never uses Office.pass_hour except [Game.end_turn, schedule.look_ahead]
 claim never uses rival.take_turn except [Game.end_turn]
 
 // Moves are only made by the player's orders and in a rival's turn. The other functions here can
@@ -29,6 +32,7 @@ claim never uses Office.play except [
   rival.take_turn,
   rival.scheduled_moves,
   ErrandLists.take_orders,
+  schedule.look_ahead,
 ]
 
 // A seed that's picked for the player is short enough to type again.

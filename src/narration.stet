@@ -27,6 +27,8 @@ pub fn report(news: News) -> Text? {
   "{date(news.hour).pad_end(9)}  {sentence}"
 }
 
+pub fn stuck(who: Relative, paper: Paper) -> Text { "{who.title} is STUCK at {paper.name}." }
+
 fn stamp(paper: Paper, hour: clock.Hour) -> Text {
   terms = if paper == :permit { "APPROVED" } else { "expires {date(paper.expiry(hour))}" }
   "[{paper.title.upper_ascii()} * {terms}]"

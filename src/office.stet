@@ -112,6 +112,13 @@ pub fn Office.admit_stranger(edit self, window: Window) {
   @lines.join(window, none, none)
 }
 
+// A copy in which the rivals get full visits, as strangers do, whatever their papers and plans.
+pub fn Office.with_rivals_as_strangers(self) -> Office {
+  var office = copy self
+  office.lines.forget_rivals()
+  office
+}
+
 // The position of a relative's ticket, which has to be one that's waiting at this window.
 fn Office.waiting_at(self, relative: Relative, window: Window) -> Int? {
   at = try @lines.find(relative)

@@ -10,6 +10,7 @@ import ./lines { complaint_hours }
 import ./narration
 import ./office { Event, IllegalMove, Move, mover }
 import ./people { Family, Relative }
+import ./schedule { look_ahead }
 import ./windows { Window }
 
 const welcome = """
@@ -35,6 +36,8 @@ const help = """
     errands WHO          repeat the list, or with "none" after it, empty it
     wait, or just Enter  let an hour pass
     wait N               let N hours pass, or fewer if there's news for you
+    schedule             see what your numbers and lists will do if nobody else
+                         moves, and who's STUCK at an errand that never starts
     plans                peek at the rivals' schedules
     hint                 ask what a rival would do in your place
     look, help, quit
@@ -91,6 +94,7 @@ fn Session.obey(edit self, command: Command) -> Text {
     :show_errands(who) => @recite_errands(who)
     :wait(hours) => @wait(hours)
     :look => @draw_board()
+    :schedule => advice.players_schedule(look_ahead(@game.office, @lists))
     :plans => advice.rival_plans(@game.office, @game.leaders())
     :hint => advice.hint(@game.office)
     :help => help

@@ -1,0 +1,65 @@
+// Works out what the player's numbers and lists will do, by running the clerks on a copy of the
+// office in which nobody else moves or arrives.
+import ./clock { Hour }
+import ./errands { Errand, ErrandLists, with_order }
+import ./household { lack }
+import ./office { Office }
+import ./papers { Paper }
+import ./people { Family, Relative }
+
+pub data Application {
+  relative: Relative,
+  paper: Paper,
+  joins: Hour?,  // This is none if the relative already holds the number.
+  called: Hour,
+  stamped: Hour?,  // This is none for a refusal.
+}
+
+pub data Schedule {
+  applications: List<Application>,  // Those that haven't been called yet, in order.
+  never_started: ErrandLists,
+  opens: Hour?,
+}
+
+// The first of a relative's errands that would never start.
+pub fn Schedule.stuck_at(self, who: Relative) -> Errand? { @never_started.of(who).first() }
+
+pub fn look_ahead(office: Office, lists: ErrandLists) -> Schedule {
+  var future = office.with_rivals_as_strangers(), left = copy lists
+  var applications = List<Application>(), joined = Map<Relative, Hour>(), opens: Hour? = none
+  _ = future.take_news()
+  while not Family.you.relatives().all(who => is_done(future, left, who)) {
+    for order in left.take_orders(future) { future = with_order(future, order) }
+    future.pass_hour()
+    for news in future.take_news() {
+      match news.event {
+        :joined(who, _, _) => joined[who] = news.hour
+        :paid(who, paper) | :turned_away(who, paper, _) => applications.push(Application {
+          relative: who,
+          paper,
+          joins: joined.get(who),
+          called: news.hour,
+          stamped: if news.event is :paid(_, _) { visit_end(future, who) } else { none },
+        })
+        :stamped(_, :permit) if opens is none => opens = news.hour
+        else => {}
+      }
+    }
+  }
+
+  applications.sort_by(application => (application.called, Int(application.relative)))
+  Schedule { applications, never_started: left, opens }
+}
+
+// Whether a relative has nothing to do until another gets a stamp. Waiting brings an errand's time
+// and its fee, but never a paper, so once this holds for all three, it holds for ever.
+fn is_done(office: Office, lists: ErrandLists, who: Relative) -> Bool {
+  if office.lines.find(who) is not none { return false }
+  errand = lists.of(who).first() else return true
+  errand.at is none and lack(office.household(:you).folder, errand.paper, office.now) is not none
+}
+
+// The end of a visit that began an hour ago, and so may have just ended.
+fn visit_end(office: Office, who: Relative) -> Hour {
+  office.lines.ticket_of(who)?.visit?.ends else office.now
+}

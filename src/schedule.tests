@@ -1,0 +1,89 @@
+import ./advice
+import ./errands { lists_of }
+
+fn printed(office: Office, lines: [Str]) -> Text {
+  advice.players_schedule(look_ahead(office, lists_of(lines)))
+}
+
+expect printed(Office(), []) == "You wouldn't open."
+
+test "the schedule has refusals, numbers that are held, and who's stuck" {
+  var office = Office()
+  office.play(:send(:uncle, :address))
+  expect printed(office, ["gran tax at mon 10 recipe sign photo", "kid lemons"]) == """
+    THE LEMMONS  PAPER    JOINS      CALLED     STAMPED    EXPIRES
+    UNCLE        address  in line    Mon 9:00   Mon 11:00  Tue 15:00
+    GRAN         tax      Mon 10:00  Mon 11:00  DENIED
+    GRAN         recipe   Mon 12:00  Mon 13:00  Mon 15:00  Wed 9:00
+    GRAN is STUCK at sign.
+    KID is STUCK at lemons.
+    You wouldn't open.
+    """
+}
+
+test "a bare complaint and a visit that has begun have no row" {
+  var office = Office()
+  office.play(:send(:gran, :address))
+  office.pass_hour()
+  office.play(:complain(:kid, :zoning))
+  expect printed(office, []) == "You wouldn't open."
+}
+
+test "a rival who's going to be refused still gets a full visit, and any complaint" {
+  var office = Office()
+  office.play(:send(:bea, :sidewalk))
+  office.play(:complain(:bea, :zoning))
+  office.play(:send(:gran, :sidewalk))
+  expect look_ahead(office, ErrandLists()).applications.map(visit => visit.called) == [6]
+}
+
+test "an errand that only lacks its fee isn't stuck, however many mornings it takes" {
+  twelve = " photo".repeat(12)
+  ahead = look_ahead(Office(), lists_of(["gran{twelve}", "uncle{twelve}", "kid{twelve}"]))
+  expect ahead.never_started == ErrandLists() and ahead.applications.size == 36
+  expect ahead.applications.last()?.called == 82  // The tenth morning pays for the last three.
+}
+
+test "an errand isn't stuck if its paper comes from one that's days away" {
+  ahead = look_ahead(Office(), lists_of(["gran sidewalk", "kid address at fri 16"]))
+  expect ahead.stuck_at(:gran) is none
+  expect ahead.applications.map(visit => visit.called) == [39, 41]
+}
+
+test "an errand is stuck if its paper is valid now, and won't be by the call" {
+  var office = Office()
+  office.play(:send(:gran, :address))
+  for _ in 0..2 { office.pass_hour() }
+  for _ in 0..4 { office.admit_stranger(:zoning) }
+  expect printed(office, ["gran sidewalk"]) == "GRAN is STUCK at sidewalk.\nYou wouldn't open."
+}
+
+test "the schedule goes on past the first permit, which opens the stand" {
+  ahead = look_ahead(
+    Office(),
+    lists_of([
+      "gran photo at tue 9 id tax permit permit",
+      "uncle address at tue 9 sidewalk sign",
+      "kid recipe at tue 9 lemons",
+    ]),
+  )
+  expect ahead.opens == 16
+  expect ahead.applications.filter(visit => visit.paper == :permit).map(visit => visit.stamped)
+    == [some(16), some(17)]
+}
+
+test "a permit that's already paid for opens the stand, though it has no row" {
+  var office = Office()
+  var lists =
+    lists_of(["gran photo id tax permit", "uncle address sidewalk sign", "kid recipe lemons"])
+  while not office.take_news().any(news => news.event == :paid(:gran, :permit)) {
+    for order in lists.take_orders(office) {
+      office.play(order)
+      if order == :send(:gran, :permit) { office.play(:complain(:gran, :permits)) }
+    }
+
+    office.pass_hour()
+  }
+
+  expect printed(office, []) == "You would open on Tue 12:00."
+}
