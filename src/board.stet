@@ -1,12 +1,13 @@
 // Draws the office: the lines, everybody's papers, and how things stand for your relatives.
 import unicode
 import ./clock { date }
-import ./errands { ErrandLists }
+import ./errands { Errand, ErrandLists }
 import ./forecast { forecast }
 import ./lines { Ticket }
 import ./office { Office }
 import ./papers { Paper, needs }
 import ./people { Family, Relative, rivals }
+import ./schedule { look_ahead }
 import ./windows { Window }
 
 const width = 79
@@ -88,14 +89,22 @@ fn rival_row(office: Office, family: Family) -> List<Text> {
 
 fn relative_table(office: Office, lists: ErrandLists) -> Text {
   forms = office.forms_left(:you).with_noun("complaint form", "complaint forms")
+  never_started = look_ahead(office, lists).never_started
   var rows = List<Text>()
   for relative in Family.you.relatives() {
     rows.push("  {relative.title.pad_end(6)}{status(office, relative)}")
-    names = lists.of(relative).map(errand => errand.text())
-    if not names.is_empty() { rows.push("        then {names.join(", ")}") }
+    list = lists.of(relative)
+    if not list.is_empty() { rows.push(errand_row(list, never_started.of(relative).size)) }
   }
 
   "You have ${office.household(:you).money} and {forms}.\n{rows.join("\n")}"
+}
+
+// The last `stuck_count` errands would never start, and the first of those is marked.
+fn errand_row(list: [Errand], stuck_count: Int) -> Text {
+  var names = list.map(errand => errand.text())
+  if stuck_count > 0 { names[list.size - stuck_count].add(" (STUCK)") }
+  "        then {names.join(", ")}"
 }
 
 // What a relative is doing, with a warning if it looks like ending in a refusal.

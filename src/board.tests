@@ -1,4 +1,5 @@
 import random
+import ./errands { lists_of }
 import ./office { Move }
 
 test "the board shows lines, papers and relatives" {
@@ -41,6 +42,18 @@ test "the board shows lines, papers and relatives" {
       GRAN  is at the Zoning window: sidewalk stamped Mon 15:00
       UNCLE is free
       KID   holds #6 at Records: called Tue 10:00, BUT with no id yet
+    """
+}
+
+test "the board marks the first errand that would never start, and no later one" {
+  lists = lists_of(["gran photo sign at tue 9 photo sign tax photo", "kid sign"])
+  expect relative_table(Office(), lists) == """
+    You have $22 and 2 complaint forms.
+      GRAN  is free
+            then photo, sign at Tue 9:00, photo, sign (STUCK), tax, photo
+      UNCLE is free
+      KID   is free
+            then sign (STUCK)
     """
 }
 

@@ -24,8 +24,10 @@ pub fn report(news: News) -> Text? {
     :paid(_, _) | :dismissed(_, _) => return none
   }
 
-  "{date(news.hour).pad_end(9)}  {sentence}"
+  dated(news.hour, sentence)
 }
+
+pub fn dated(hour: clock.Hour, sentence: Str) -> Text { "{date(hour).pad_end(9)}  {sentence}" }
 
 pub fn stuck(who: Relative, paper: Paper) -> Text { "{who.title} is STUCK at {paper.name}." }
 

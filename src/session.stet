@@ -1,7 +1,7 @@
 // The conversation with the player: a line comes in, and text goes out.
 import ./advice
 import ./board
-import ./clock { date }
+import ./clock { Hour, date }
 import ./commands { BadCommand, Command }
 import ./errands { ErrandLists, max_errands }
 import ./game { Game }
@@ -10,7 +10,7 @@ import ./lines { complaint_hours }
 import ./narration
 import ./office { Event, IllegalMove, Move, mover }
 import ./people { Family, Relative }
-import ./schedule { look_ahead }
+import ./schedule { Schedule, look_ahead }
 import ./windows { Window }
 
 const welcome = """
@@ -127,7 +127,7 @@ fn Session.order(edit self, who: Relative, move: Move) -> Text {
 fn Session.wait(edit self, hours: Int) -> Text {
   proved require not @is_over
 
-  var reports = List<Text>()
+  var reports = List<Text>(), ahead = look_ahead(@game.office, @lists)
   for _ in 0..hours {
     for order in @lists.take_orders(@game.office) { @game.play(order) }
     @game.end_turn()
@@ -138,17 +138,31 @@ fn Session.wait(edit self, hours: Int) -> Text {
       return "{reports.join("\n")}\n\n{@ending(family)}"
     }
 
-    if news.any(item => is_for_player(item.event)) { break }
+    earlier = replace(edit ahead, look_ahead(@game.office, @lists))
+    warnings = newly_stuck(earlier, ahead, @game.office.now)
+    reports.extend(warnings)
+    if not warnings.is_empty() or news.any(item => is_for_player(item.event, @lists, ahead)) {
+      break
+    }
   }
 
   reports.push("\n{@draw_board()}")
   reports.join("\n")
 }
 
+// A line of news for each relative who's stuck, and wasn't in the earlier schedule.
+fn newly_stuck(earlier: Schedule, ahead: Schedule, now: Hour) -> List<Text> {
+  Family.you.relatives()
+    .filter(who => earlier.stuck_at(who) is none)
+    .filter_map(who => narration.dated(now, narration.stuck(who, (try ahead.stuck_at(who)).paper)))
+}
+
 // Whether the player might want to change their orders on hearing this.
-fn is_for_player(event: Event) -> Bool {
+fn is_for_player(event: Event, lists: ErrandLists, ahead: Schedule) -> Bool {
   match event {
-    :stamped(who, _) | :dismissed(who, _) => who.family == :you
+    :stamped(who, _) =>
+      who.family == :you and (lists.of(who).is_empty() or ahead.stuck_at(who) is not none)
+    :dismissed(who, _) => who.family == :you
     :expired(family, _) => family == :you
     :complained(_, _) => true
     :joined(_, _, _) | :changed_paper(_, _) | :left(_, _) => false

@@ -186,3 +186,39 @@ test "hint and plans don't see the lists" {
   _ = session.respond("errands gran address sidewalk")
   for line in ["hint", "plans"] { expect session.respond(line) == bare.respond(line) }
 }
+
+fn session_after(seed: u64, lines: [Str]) -> Session {
+  var session = Session(seed)
+  for line in lines { _ = session.respond(line) }
+  session
+}
+
+test "a long wait goes on past a stamp, only if that relative has errands and isn't stuck" {
+  // The second photo waits for two rivals, and for lunch.
+  (list, hour) = each(("photo", 1), ("photo photo", 5), ("photo photo sign", 1))
+  session = session_after(3, ["errands gran {list}", "errands kid recipe at fri 9", "wait 8"])
+  expect session.game.office.now == hour
+}
+
+test "a long wait stops after a refusal, even with errands left" {
+  expect session_after(3, ["errands kid id at mon 9 photo", "wait 8"]).game.office.now == 1
+}
+
+test "a relative who was already stuck doesn't stop a wait, and isn't news" {
+  var session = session_after(3, ["errands kid sign"])
+  expect not session.respond("wait 2").contains("is STUCK")
+  expect session.game.office.now == 2
+}
+
+test "a wait of any length ends by saying who has become stuck" {
+  var session = session_after(5, [
+    "errands gran photo id tax permit",
+    "errands uncle address sidewalk sign",
+    "errands kid recipe lemons",
+  ])
+  expect session.respond("wait 40").contains("chain.\nMon 11:00  GRAN is STUCK at permit.\n\n===")
+
+  // This is the only reason to stop here.
+  answer = session.respond(each("wait", "wait 40"))
+  expect answer.contains("for address.\nMon 12:00  KID is STUCK at lemons.\n\n=== Mon 12:00")
+}
