@@ -1,3 +1,4 @@
+import random
 import ./commands
 
 // Lists as the player would type them on Monday at 9:00, each as in "gran photo id".
@@ -9,6 +10,18 @@ pub fn lists_of(lines: [Str]) -> ErrandLists {
   }
 
   lists
+}
+
+// A list that leans towards the early papers, so that much of it can be done.
+pub fn random_requests(edit rng: random.Rng, now: Hour) -> List<Request> {
+  var requests = List<Request>()
+  for _ in 0..rng.below(1 + rng.below(max_errands + 1)) {
+    paper = Paper.all[rng.below(1 + rng.below(Paper.all.size))]
+    wait = rng.below(1 + rng.below(40))
+    requests.push(Request { paper, at: if rng.chance(0.2) { (now + wait) % 40 } else { none } })
+  }
+
+  requests
 }
 
 test "each free relative starts one errand, which leaves the list" {

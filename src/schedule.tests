@@ -1,5 +1,8 @@
+import random
 import ./advice
-import ./errands { lists_of }
+import ./errands { lists_of, random_requests }
+import ./office { Move, News }
+import ./windows { Window }
 
 fn printed(office: Office, lines: [Str]) -> Text {
   advice.players_schedule(look_ahead(office, lists_of(lines)))
@@ -86,4 +89,72 @@ test "a permit that's already paid for opens the stand, though it has no row" {
   }
 
   expect printed(office, []) == "You would open on Tue 12:00."
+}
+
+// Long enough for the latest time, 36 visits, and the mornings that pay for them.
+const horizon = 400
+
+// The news from the real office, if only the lists make moves. What's left on them never started.
+fn run_out(take office: Office, edit lists: ErrandLists) -> List<News> {
+  _ = office.take_news()
+  for _ in 0..horizon {
+    for order in lists.take_orders(office) { office.play(order) }
+    office.pass_hour()
+  }
+
+  office.take_news()
+}
+
+fn expect_to_come_true(office: Office, lists: ErrandLists) {
+  ahead = look_ahead(office, lists)
+  var left = copy lists
+  news = run_out(office, edit left)
+  expect ahead.never_started == left
+  expect ahead.opens
+    == news.first_where(item => item.event is :stamped(who, :permit) and who.family == :you)?.hour
+
+  calls =
+    news.count(item => item.event is :paid(who, _) | :turned_away(who, _, _) and who.family == :you)
+  expect ahead.applications.size == calls
+  for Application { relative, paper, joins, called, stamped } in ahead.applications {
+    if joins is some(hour) {
+      expect news.has(News { hour, event: :joined(relative, paper.window, paper) })
+    } else {
+      expect office.lines.ticket_of(relative)?.paper == paper
+    }
+
+    expect news.has(News { hour: called, event: :paid(relative, paper) }) == (stamped is not none)
+    if stamped is some(hour) {
+      expect news.has(News { hour, event: :stamped(relative, paper) })
+    } else {
+      expect news.any(
+        item => item.hour == called and item.event is :turned_away(who, _, _) and who == relative
+      )
+    }
+  }
+}
+
+// A rival here only asks for a paper that it can get, so it has the full visit that's assumed.
+test "if nobody else moves, the schedule comes true to the hour" (seed: u32) {
+  var office = Office(), lists = ErrandLists(), rng = random.new(seed)
+  for _ in 0..20 {
+    window = Window.all[rng.below(Window.all.size)]
+    if rng.chance(0.4) { office.admit_stranger(window) }
+    anybody = Relative.all[rng.below(Relative.all.size)]
+    move: Move = if rng.chance(0.1) {
+      :complain(anybody, window)
+    } else {
+      :send(anybody, Paper.all[rng.below(3)])
+    }
+
+    if anybody.family == :you or office.household(anybody.family).money >= 6 {
+      office.play(move) catch _ {}
+    }
+
+    who = Family.you.relatives()[rng.below(3)]
+    lists.assign(who, random_requests(edit rng, office.now), office.now)
+    expect_to_come_true(office, lists)
+    for order in lists.take_orders(office) { office.play(order) }
+    office.pass_hour()
+  }
 }

@@ -1,3 +1,5 @@
+import random
+import ./errands { Errand, random_requests }
 import ./office { Office }
 import ./papers { Paper }
 import ./people { rivals }
@@ -221,4 +223,101 @@ test "a wait of any length ends by saying who has become stuck" {
   // This is the only reason to stop here.
   answer = session.respond(each("wait", "wait 40"))
   expect answer.contains("for address.\nMon 12:00  KID is STUCK at lemons.\n\n=== Mon 12:00")
+}
+
+// A player who keeps lists on paper, and types in each errand. They go by what the board says.
+type Typist { session: Session, lists: Map<Relative, List<Errand>> = Map() }
+
+fn warned(session: Session) -> List<Relative> {
+  Family.you.relatives().filter(who => board.status(session.game.office, who).contains("BUT"))
+}
+
+fn Typist.play_hour(edit self) {
+  for who in Family.you.relatives() {
+    errand = @lists.get(who)?.first() else continue
+    if board.status(@session.game.office, who) != "is free" { continue }
+    var trial = copy @session
+    _ = trial.respond("{who.name} {errand.paper.name}")
+    is_due = if errand.at is some(hour) {
+      hour <= @session.game.office.now
+    } else {
+      warned(trial).all(other => warned(@session).has(other))
+    }
+
+    if is_due {
+      @session = trial
+      _ = @lists.get_or_insert(who, []).remove(0)
+    }
+  }
+
+  _ = @session.respond("wait")
+}
+
+// Gives a relative a new list, and returns who that was.
+fn Session.assign_at_random(edit self, edit rng: random.Rng) -> Relative {
+  who = Family.you.relatives()[rng.below(3)]
+  _ = @obey(:set_errands(who, random_requests(edit rng, @game.office.now)))
+  who
+}
+
+test "a game with lists goes exactly as if their orders had been typed" (seed: u32) {
+  set_time_limit(120s)
+  var session = Session(seed), typist = Typist { session: Session(seed) }, rng = random.new(seed)
+  while not session.is_over {
+    who = session.assign_at_random(edit rng)
+    typist.lists[who] = copy session.lists.of(who)
+    order = ["leave gran", "complain uncle", "kid sign", "gran address", "schedule"][rng.below(5)]
+    _ = session.respond(order)
+    _ = typist.session.respond(order)
+
+    _ = session.respond("wait {1 + rng.below(6)}")
+    while typist.session.game.office.now < session.game.office.now { typist.play_hour() }
+    expect session.game.office == typist.session.game.office
+    for relative, list in typist.lists { expect session.lists.of(relative) == list }
+  }
+}
+
+// The lines of the schedule that say that this relative is stuck.
+fn stuck_lines(take session: Session, who: Relative) -> List<Text> {
+  session.respond("schedule")
+    .lines()
+    .filter(line => line.starts_with("{who.title} is STUCK"))
+    .map(line => "{line}")
+}
+
+// Lets an hour pass, and says whether a long wait should stop, going by what's printed.
+fn stops_after_an_hour(edit session: Session) -> Bool {
+  before = copy session
+  answer = session.respond("wait")
+  if session.is_over {
+    expect not answer.contains("STUCK")
+    return true
+  }
+
+  var stops = answer.contains("has a COMPLAINT") or answer.contains("has EXPIRED")
+  for who in Family.you.relatives() {
+    stuck = stuck_lines(session, who)
+    is_newly_stuck = not stuck.is_empty() and stuck_lines(before, who).is_empty()
+    expect answer.contains("{who.title} is STUCK") == is_newly_stuck
+    is_idle = not stuck.is_empty() or session.respond("errands {who.name}").ends_with("none.")
+    if is_newly_stuck
+        or answer.contains("{who.title} is free again")
+        or (answer.contains("{who.title} gets a stamp") and is_idle) {
+      stops = true
+    }
+  }
+
+  stops
+}
+
+test "with lists, a long wait stops just when the player is needed" (seed: u32) {
+  set_time_limit(120s)
+  var session = Session(seed), rng = random.new(seed)
+  while not session.is_over {
+    for _ in 0..2 { _ = session.assign_at_random(edit rng) }
+    var hourly = copy session
+    while not stops_after_an_hour(edit hourly) {}
+    _ = session.respond("wait 1000")
+    expect session.game.office == hourly.game.office and session.lists == hourly.lists
+  }
 }
