@@ -1,7 +1,7 @@
 // The player's errand lists. They're kept out of the office, so that no rival sees them.
 import ./clock { Hour, HourOfWeek, date }
 import ./forecast { forecast }
-import ./office { Move, Office }
+import ./office { Move, Office, mover }
 import ./papers { Paper }
 import ./people { Family, Relative, relative_count }
 
@@ -29,11 +29,75 @@ pub fn ErrandLists.assign(edit self, who: Relative, requests: [Request], now: Ho
   })
 }
 
+spec fn is_free(office: Office, who: Relative) -> Bool {
+  every ticket in office.lines.tickets { ticket.holder != who }
+}
+
+spec fn is_sent(orders: [Move], who: Relative) -> Bool {
+  any order in orders { mover(order) == who }
+}
+
+spec fn is_next_errand(lists: ErrandLists, office: Office, order: Move) -> Bool {
+  order is :send(who, paper)
+    and who.family == :you
+    and is_free(office, who)
+    and lists.of(who).first() is some(errand)
+    and errand.paper == paper
+    and if errand.at is some(hour) { hour <= office.now } else { true }
+}
+
+spec fn is_in_turn(orders: [Move]) -> Bool {
+  every later in 0..orders.size {
+    every earlier in 0..later { Int(mover(orders[earlier])) < Int(mover(orders[later])) }
+  }
+}
+
+spec fn remainder(lists: ErrandLists, who: Relative, orders: [Move]) -> [Errand] {
+  list = lists.of(who)
+  if is_sent(orders, who) and list.size > 0 { list[1..] } else { list }
+}
+
+spec fn is_due(lists: ErrandLists, office: Office, who: Relative) -> Bool {
+  who.family == :you
+    and is_free(office, who)
+    and lists.of(who).first()?.at is some(hour)
+    and hour <= office.now
+}
+
 // Takes off the lists those errands that start as this turn ends, and returns the orders for them.
 // They're tried on a copy of the office, since each changes the forecasts for the next relative.
 pub fn ErrandLists.take_orders(edit self, office: Office) -> List<Move> {
+  // A list only sends one of the player's free relatives for their first errand, and never early.
+  claim every order in result { is_next_errand(old self, office, order) }
+
+  // Each relative goes at most once, and in order.
+  claim is_in_turn(result)
+
+  // An errand leaves its list just when it starts.
+  claim every who: Relative { @of(who) == remainder(old self, who, result) }
+
+  // Nothing holds back a free relative whose time has come.
+  claim every who: Relative {
+    if is_due(old self, office, who) { is_sent(result, who) }
+  }
+
   var after = copy office, orders = List<Move>()
-  for who in Family.you.relatives() {
+  prove Family.you.relatives() == [:gran, :uncle, :kid]
+  for done, who in Family.you.relatives() {
+    invariant after.now == office.now and is_in_turn(orders)
+    invariant every order in orders {
+      Int(mover(order)) < done and is_next_errand(old self, office, order)
+    }
+
+    invariant every other: Relative { @of(other) == remainder(old self, other, orders) }
+    invariant every other: Relative {
+      if Int(other) >= done { is_free(after, other) == is_free(office, other) }
+    }
+
+    invariant every other: Relative {
+      if Int(other) < done and is_due(old self, office, other) { is_sent(orders, other) }
+    }
+
     errand = @of(who).first() else continue
     if not can_start(after, who, errand) { continue }
     order: Move = :send(who, errand.paper)

@@ -69,6 +69,9 @@ pub fn Session.respond(edit self, line: Str) -> Text {
   // Until somebody opens, the game goes on unless the player quits.
   claim if @is_over { @game.office.has_permit() or commands.parse returned :quit }
 
+  // A line that's refused changes nothing.
+  claim if commands.parse failed _ { identical(self, old self) }
+
   @obey(commands.parse(line)) catch e {
     match e {
       BadCommand(bad) => bad.message
@@ -82,6 +85,11 @@ fn Session.obey(edit self, command: Command) -> Text {
   proved require if command is :send(who, _) | :leave(who) | :complain(who, _) {
     who.family == :you
   }
+
+  // Asking changes nothing. A new list makes no move, and a typed order leaves the lists alone.
+  claim if command is :schedule | :show_errands(_) { identical(self, old self) }
+  claim if command is :set_errands(_, _) { identical(@game, old @game) }
+  claim command is :set_errands(_, _) | :wait(_) or @lists == old @lists
 
   match command {
     :send(who, paper) => @order(who, :send(who, paper))
@@ -126,6 +134,13 @@ fn Session.order(edit self, who: Relative, move: Move) -> Text {
 
 fn Session.wait(edit self, hours: Int) -> Text {
   proved require not @is_over
+
+  // The only orders in a wait are those that the lists gave for that hour.
+  claim before Game.play(game, order) {
+    last ErrandLists.take_orders(_, seen) returned orders
+      and orders.has(order)
+      and seen.now == game.office.now
+  }
 
   var reports = List<Text>(), ahead = look_ahead(@game.office, @lists)
   for _ in 0..hours {
