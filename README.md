@@ -19,6 +19,9 @@ It reads and prints whole lines. Give any number of orders, and then let time pa
 | `leave gran` | give up a place |
 | `complain gran` | make that relative's visit 2 hours longer |
 | `complain gran zoning` | take a number just to complain |
+| `errands gran photo id at tue 10 tax` | replace that relative's list of up to 12 errands |
+| `errands gran`, `errands gran none` | repeat the list, or empty it |
+| `schedule` | see what your numbers and lists will do |
 | `wait` or an empty line | let an hour pass |
 | `wait 4` | let 4 hours pass, or fewer if there's news for you |
 | `plans` | see the rivals' schedules |
@@ -33,6 +36,25 @@ if they're heading for a refusal. This plays the first hour:
 
 A game usually takes two to four office days. The hints alone win about one game in four, and
 with well-aimed complaints, about one in three.
+
+### Errand lists
+
+As your turn ends, in each hour of a wait, Gran, Uncle and Kid are each considered once, in that
+order. One who's in no line takes a number for their first errand, so long as that adds `BUT` to
+none of your forecasts. An errand with a time, such as `at tue 10` or `at tue 10:00`, waits for the
+next such hour instead, counting this one, and then starts whatever the forecast. An errand that has
+started is off the list for good, even if it's refused or you give up the place.
+
+`schedule` shows each application that's still to be called, who's `STUCK` at an errand that would
+never start, and when you would open. It assumes that you give no more orders, that nobody else
+moves or arrives, and that strangers and rivals get full visits, and it ignores the game's end.
+
+The board shows each list under its relative. `wait N` goes on past the stamp of a relative who has
+errands left and isn't stuck, and stops when somebody becomes stuck. These lists win game 28:
+
+    errands gran photo id tax permit
+    errands uncle address sidewalk sign
+    errands kid recipe lemons
 
 ## What's proved
 
@@ -54,12 +76,20 @@ with well-aimed complaints, about one in three.
   moves its own relatives, just as your typed orders only move yours. What's legal is the same for
   each family, a legal move is always allowed, and one that's refused changes nothing. Each
   complaint takes one of its family's forms, and a family can make only one a day.
+- **Errand lists.** The only orders given for you in a wait are your lists' for that hour. They send
+  a relative of yours who's in no line for their first errand, each at most once and in order. An
+  errand with a time isn't ordered early, or held back once its relative is free. A list loses an
+  errand just when it gives that order. Typed orders leave lists alone, and typing a list makes no
+  move.
+- **Asking is free.** `schedule` and `errands gran` change nothing, and nor does a line that's
+  refused for its wording.
 - **The end.** No hour passes and no order is taken once somebody has the permit, and only that or
   `quit` ends a session. The end of input stops the program too, which is only tested.
 
 The claims on `Office.play` say what a move does, and those on `Office.pass_hour` what an hour does,
 in the terms of src/clerks.stet. Those in src/game.stet and src/main.stet say that no other code
-makes a move, calls or drops a number, takes a fee or gives a stamp.
+makes a move, calls or drops a number, takes a fee or gives a stamp, except on a copy of the office,
+as the hints, the lists and `schedule` do.
 
 The proofs take the tables of papers, windows and relatives as given, along with the allowance, the
 number of forms and the length of a complaint. Tests check those. No proof says that the program
@@ -69,6 +99,9 @@ never panics, or that a plan is any good.
 
 - That a plan comes true to the hour if nobody else turns up, and your relatives' forecasts if
   nobody moves.
+- That `schedule` comes true to the hour while its assumptions hold, and is right about who's stuck.
+- When an errand with no time starts, and that a game with lists goes exactly as if you had typed
+  their orders.
 - That rivals only choose legal moves. That's also checked at each move, and an illegal one would
   stop the program.
 - When each rival complains, and which complaint it picks.
@@ -76,4 +109,5 @@ never panics, or that a plan is any good.
 - That a visit's length comes out right around lunch, when strangers join a line, and what stops a
   `wait N`.
 - That a command means what the table above says.
-- What's printed. An auditor also checks the news of whole games against the rules above.
+- What's printed. An auditor also checks the news of whole games against the rules above, and the
+  games in test/transcripts are replayed to the letter.

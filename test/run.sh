@@ -15,6 +15,18 @@ yes 'wait 9223372036854775807' | head -n 100 | "$PROGRAM" --seed 2 > out
 grep -q 'OPEN FOR BUSINESS' out
 tail -n 1 out | grep -q 'You lose'
 
+# Three full lists are scheduled and played to the end, and a huge one is refused.
+full="sidewalk at fri 16 $(yes address | head -n 11 | tr '\n' ' ')"
+{
+  for who in gran uncle kid; do echo "errands $who $full"; done
+  printf 'errands gran '; yes photo | head -n 1000000 | tr '\n' ' '; echo
+  echo schedule
+  yes 'wait 9223372036854775807' | head -n 100
+} | "$PROGRAM" --seed 2 > out
+grep -q 'A list holds at most 12 errands' out
+test "$(grep -cE '^(GRAN|UNCLE|KID) +(sidewalk|address) ' out)" = 36
+grep -q 'OPEN FOR BUSINESS' out
+
 # An answer arrives while the input is still open.
 mkfifo input answers
 timeout 60 "$PROGRAM" --seed 1 < input > answers &
