@@ -2,11 +2,12 @@
 
 ## Open questions about the spec
 
-- **Is a relative "stuck" when only a later errand would never start?** Yes, wherever it is on the
-  list. So a `wait N` stops at each stamp of a relative whose last errand is hopeless, even though
-  the next one could start.
-- **Is a newly stuck relative reported in the hour when somebody opens?** No, since there's no next
-  turn to be stuck at.
+- **What if a listed complaint is due, but the family can't complain?** The ticket says that it
+  starts once its time has come, or straight away, and doesn't mention the two forms or the one
+  complaint a day. Rules 6 and 8 outrank that, so it takes a form as a typed one does. If the family
+  has complained today, it waits for the next morning. If no form will be left, it stays on the list
+  and the relative is STUCK at it. Either way it holds up the rest of that list. Should it be
+  dropped instead?
 
 ## Rules that must always hold
 
@@ -22,7 +23,9 @@
 8. An errand list only does what I could have typed: the game goes exactly as if I had given those
    orders just before each hour's wait.
 9. `schedule` changes nothing, and comes true to the hour for as long as its assumptions hold.
-10. A game with no lists prints what it did before there were lists, apart from `help`.
+10. A game with no lists prints what it did before there were lists, and one with no complaint on
+    any list prints what it did before lists took complaints, apart from `help`.
+11. A complaint from a list holds up its line for an ordinary visit plus 2 hours, and costs no money.
 
 ## Other rules that a player would notice
 
@@ -55,16 +58,21 @@
 - `wait N` stops early when one of your visits ends, a paper of yours expires, or a rival complains.
   But it goes on past the stamp of a relative who has errands left and isn't stuck. It also stops,
   and says so after the other news, when a relative is stuck who wasn't an hour before.
+- A relative is stuck if any errand on their list would never start, wherever it is. Nobody is
+  reported stuck in the hour when somebody opens. The report leaves out the errand's time, as in
+  `KID is STUCK at complain zoning.`
 - Your relatives' forecasts assume that nobody moves, and that strangers and rivals get a full
   visit. They allow for your own family's fees, stamps and refusals. A window's "next opening"
   assumes a full visit for everybody.
 - An errand's time is fixed when the list is typed, as the next such office hour, counting this one.
-  A line with several mistakes is refused for the first, reading from the left.
+  A line with several mistakes is refused for the first, reading from the left. A thirteenth errand
+  is only one too many once its paper or window has been read.
 - At the end of each of your turns, Gran, Uncle and Kid are each considered once, in that order. One
   who's in no line starts their first errand: once its time has come, or if it has none, when that
-  adds BUT to none of your forecasts. A forecast that already says BUT holds nobody back.
+  adds BUT to none of your forecasts. A forecast that already says BUT holds nobody back. If two
+  complaints are due in one hour, the relative who's considered first gets the day's form.
 - An errand leaves its list for good when it starts. Typed orders leave lists alone, and rivals and
-  `hint` don't see them.
+  `hint` don't see them. A list reserves no form, so a typed complaint can use up the one it needs.
 - `schedule` makes the forecasts' assumptions, and ignores the game's end. A bare complaint or a
   visit that has begun has no row, but a permit that's already paid for still opens the stand.
 - Commands ignore case, and `send` may come before `gran address`. The end of input ends the game.
