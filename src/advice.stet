@@ -30,7 +30,7 @@ pub fn players_schedule(ahead: Schedule) -> Text {
   var parts = List<Text>()
   if not ahead.applications.is_empty() { parts.push(timetable(:you, ahead.applications)) }
   for who in Family.you.relatives() {
-    if ahead.stuck_at(who) is some(errand) { parts.push(narration.stuck(who, errand.paper)) }
+    if ahead.stuck_at(who) is some(errand) { parts.push(narration.stuck(who, errand.purpose)) }
   }
 
   parts.push(

@@ -1,6 +1,6 @@
 // Reads what the player types.
 import ./clock { HourOfWeek }
-import ./errands { Request, max_errands }
+import ./errands { Purpose, Request, max_errands }
 import ./papers { Paper }
 import ./people { Family, Relative }
 import ./windows { Window }
@@ -76,22 +76,31 @@ fn parse_hours(word: Str) -> Hours {
   Hours.of(hours) else fail BadCommand.bad_hours
 }
 
-// Reads papers, each of which may be followed by a time, as in "photo id at tue 10 tax".
+// Reads errands, each of which may be followed by a time, as in "id at tue 10 complain zoning tax".
 fn parse_requests(words: [Str]) -> List<Request> {
   var requests = List<Request>(), rest = words
-  while rest is [name, ..] {
-    paper = parse_paper(name)
+  while not rest.is_empty() {
+    (purpose, word_count) = parse_purpose(rest)
+    rest = rest[word_count..]
     if requests.size == max_errands { fail BadCommand.too_many_errands }
-    if rest is [_, "at", ..] {
-      requests.push(Request { paper, at: parse_time(rest[2..]) else fail BadCommand.bad_time })
-      rest = rest[4..]
+    if rest is ["at", ..] {
+      requests.push(Request { purpose, at: parse_time(rest[1..]) else fail BadCommand.bad_time })
+      rest = rest[3..]
     } else {
-      requests.push(Request { paper, at: none })
-      rest = rest[1..]
+      requests.push(Request { purpose, at: none })
     }
   }
 
   requests
+}
+
+// Reads the paper or the complaint that the words begin with, and says how many words that took.
+fn parse_purpose(words: [Str]) -> (Purpose, Int) {
+  match words {
+    ["complain"] => fail BadCommand.unknown_window
+    ["complain", window, ..] => (:complain(parse_window(window)), 2)
+    else => (:apply(parse_paper(words[0])), 1)
+  }
 }
 
 // Reads the first two words, as in "tue 10" or "tue 10:00".
@@ -118,8 +127,21 @@ expect parse("bribe clerk") fails :unknown_command
 expect parse("errands kid") == :show_errands(:kid)
 expect parse("errands kid none") == :set_errands(:kid, [])
 
-expect parse("errands gran id AT Tue 10:00 id")
-  == :set_errands(:gran, [Request { paper: :id, at: 9 }, Request { paper: :id, at: none }])
+expect parse("errands gran id AT Tue 10:00 id") == :set_errands(:gran, [
+  Request { purpose: :apply(:id), at: 9 },
+  Request { purpose: :apply(:id), at: none },
+])
+
+expect parse("errands kid COMPLAIN Zoning at tue 10 complain photos photo") == :set_errands(:kid, [
+  Request { purpose: :complain(:zoning), at: 9 },
+  Request { purpose: :complain(:photos), at: none },
+  Request { purpose: :apply(:photo), at: none },
+])
+
+test "a complaint on a list needs a window" {
+  rest = each("", "mayor", "photo", "at tue 10", "kid zoning", "complain zoning", "none")
+  expect parse("errands kid recipe complain {rest}") fails :unknown_window
+}
 
 expect parse("errands") fails :unknown_command
 expect parse("errands bea visa") fails :unknown_relative
@@ -143,11 +165,12 @@ test "an errand's time has to be an office hour" {
     "tue 9223372036854775807",
     "tue 99999999999999999999",
   )
-  expect parse("errands gran photo at {time}") fails :bad_time
+  errand = each("photo", "complain zoning")
+  expect parse("errands gran {errand} at {time}") fails :bad_time
 }
 
 test "a list holds twelve errands, with or without times" {
-  errand = each(" photo", " photo at mon 9")
+  errand = each(" photo", " photo at mon 9", " complain health", " complain health at mon 9")
   expect parse("errands gran{errand.repeat(12)}") is :set_errands(_, list) and list.size == 12
   expect parse("errands gran{errand.repeat(13)}") fails :too_many_errands
 }

@@ -4,16 +4,34 @@ import ./forecast { forecast }
 import ./office { Move, Office, mover }
 import ./papers { Paper }
 import ./people { Family, Relative, relative_count }
+import ./windows { Window }
 
 pub const max_errands = 12
 
-// An errand as it's typed, before its time is tied to a week.
-pub data Request { paper: Paper, at: HourOfWeek? }
+// What an errand takes a number for.
+pub type Purpose = apply(Paper) | complain(Window)
 
-pub data Errand { paper: Paper, at: Hour? }
+pub fn Purpose.text(self) -> Text {
+  match self {
+    :apply(paper) => paper.name
+    :complain(window) => "complain {window.name}"
+  }
+}
+
+fn Purpose.order_for(self, who: Relative) -> Move {
+  match self {
+    :apply(paper) => :send(who, paper)
+    :complain(window) => :complain(who, window)
+  }
+}
+
+// An errand as it's typed, before its time is tied to a week.
+pub data Request { purpose: Purpose, at: HourOfWeek? }
+
+pub data Errand { purpose: Purpose, at: Hour? }
 
 pub fn Errand.text(self) -> Text {
-  if @at is some(hour) { "{@paper.name} at {date(hour)}" } else { @paper.name }
+  if @at is some(hour) { "{@purpose.text()} at {date(hour)}" } else { @purpose.text() }
 }
 
 pub type ErrandLists { by_relative: [List<Errand>; relative_count] = [[]; relative_count] }
@@ -24,7 +42,7 @@ pub fn ErrandLists.of(self, who: Relative) -> [Errand] { @by_relative[Int(who)] 
 
 pub fn ErrandLists.assign(edit self, who: Relative, requests: [Request], now: Hour) {
   @by_relative[Int(who)] = requests.map(request => Errand {
-    paper: request.paper,
+    purpose: request.purpose,
     at: request.at.map(time => clock.next_such(time, now)),
   })
 }
@@ -37,12 +55,20 @@ spec fn is_sent(orders: [Move], who: Relative) -> Bool {
   any order in orders { mover(order) == who }
 }
 
+spec fn purpose_of(order: Move) -> Purpose? {
+  match order {
+    :send(_, paper) => :apply(paper)
+    :complain(_, window) => :complain(window)
+    :leave(_) => none
+  }
+}
+
 spec fn is_next_errand(lists: ErrandLists, office: Office, order: Move) -> Bool {
-  order is :send(who, paper)
-    and who.family == :you
+  who = mover(order)
+  who.family == :you
     and is_free(office, who)
     and lists.of(who).first() is some(errand)
-    and errand.paper == paper
+    and errand.purpose == purpose_of(order)
     and if errand.at is some(hour) { hour <= office.now } else { true }
 }
 
@@ -60,7 +86,7 @@ spec fn remainder(lists: ErrandLists, who: Relative, orders: [Move]) -> [Errand]
 spec fn is_due(lists: ErrandLists, office: Office, who: Relative) -> Bool {
   who.family == :you
     and is_free(office, who)
-    and lists.of(who).first()?.at is some(hour)
+    and lists.of(who).first() is some(Errand { purpose: :apply(_), at: some(hour) })
     and hour <= office.now
 }
 
@@ -76,7 +102,7 @@ pub fn ErrandLists.take_orders(edit self, office: Office) -> List<Move> {
   // An errand leaves its list just when it starts.
   claim every who: Relative { @of(who) == remainder(old self, who, result) }
 
-  // Nothing holds back a free relative whose time has come.
+  // Nothing holds back a free relative whose time has come to apply for a paper.
   claim every who: Relative {
     if is_due(old self, office, who) { is_sent(result, who) }
   }
@@ -100,7 +126,7 @@ pub fn ErrandLists.take_orders(edit self, office: Office) -> List<Move> {
 
     errand = @of(who).first() else continue
     if not can_start(after, who, errand) { continue }
-    order: Move = :send(who, errand.paper)
+    order = errand.purpose.order_for(who)
     after = with_order(after, order)
     orders.push(order)
     _ = @by_relative[Int(who)].remove(0)
@@ -111,10 +137,16 @@ pub fn ErrandLists.take_orders(edit self, office: Office) -> List<Move> {
 
 fn can_start(office: Office, who: Relative, errand: Errand) -> Bool {
   if office.lines.find(who) is not none { return false }
-  if errand.at is some(hour) { return hour <= office.now }
-  after = with_order(office, :send(who, errand.paper))
-  Family.you.relatives()
-    .all(other => faces_refusal(office, other) or not faces_refusal(after, other))
+  if errand.at is some(hour) and hour > office.now { return false }
+  match errand.purpose {
+    :apply(paper) => errand.at is not none or not adds_refusal(office, :send(who, paper))
+    :complain(_) => office.bar_to_complaint(:you) is none
+  }
+}
+
+fn adds_refusal(office: Office, order: Move) -> Bool {
+  after = with_order(office, order)
+  Family.you.relatives().any(who => not faces_refusal(office, who) and faces_refusal(after, who))
 }
 
 // Whether a relative's forecast says BUT.
@@ -123,9 +155,7 @@ fn faces_refusal(office: Office, who: Relative) -> Bool {
 }
 
 pub fn with_order(take office: Office, order: Move) -> Office {
-  office.play(order) catch _ {
-    panic("a relative who's in no line can always take a number")
-  }
+  office.play(order) catch _ { panic("a list only gives legal orders") }
 
   office
 }

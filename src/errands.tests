@@ -18,7 +18,8 @@ pub fn random_requests(edit rng: random.Rng, now: Hour) -> List<Request> {
   for _ in 0..rng.below(1 + rng.below(max_errands + 1)) {
     paper = Paper.all[rng.below(1 + rng.below(Paper.all.size))]
     wait = rng.below(1 + rng.below(40))
-    requests.push(Request { paper, at: if rng.chance(0.2) { (now + wait) % 40 } else { none } })
+    at: HourOfWeek? = if rng.chance(0.2) { (now + wait) % 40 } else { none }
+    requests.push(Request { purpose: :apply(paper), at })
   }
 
   requests
@@ -80,4 +81,40 @@ test "an errand that would be refused waits, even if another forecast already sa
   var lists = lists_of(["kid sidewalk"]), office = Office()
   office.play(:send(:gran, :permit))
   expect lists.take_orders(office).is_empty()
+}
+
+test "a complaint starts straight away, or once its time has come" {
+  (errand, due) = each(("complain zoning", 0), ("complain zoning at mon 11", 2))
+  var lists = lists_of(["kid {errand} photo"]), office = Office()
+  hour = each(0..4)
+  for _ in 0..hour { office.pass_hour() }
+  expect lists.take_orders(office) == if hour >= due { [Move.complain(:kid, :zoning)] } else { [] }
+  expect (lists == lists_of(["kid photo"])) == (hour >= due)
+}
+
+test "a complaint is never added to a number that's already held" {
+  errand = each("kid complain records", "kid complain records at mon 9")
+  var lists = lists_of([errand]), office = Office()
+  office.play(:send(:kid, :address))
+  expect lists.take_orders(office).is_empty()
+  expect lists == lists_of([errand])
+}
+
+test "of two complaints that are due together, the first relative's gets the day's form" {
+  var lists = lists_of(["gran complain zoning", "uncle complain health at mon 9", "kid photo"])
+  expect lists.take_orders(Office()) == [:complain(:gran, :zoning), :send(:kid, :photo)]
+  expect lists == lists_of(["uncle complain health at mon 9"])
+}
+
+test "a day's second complaint waits for the morning, and a game's third for ever" {
+  var lists = lists_of([each("kid complain photos photo", "kid complain photos at mon 9 photo")])
+  var office = Office(), orders = List<(Int, Move)>()
+  typed_days = each(1, 2)
+  for hour in 0..24 {
+    if hour % 8 == 0 and hour / 8 < typed_days { office.play(:complain(:gran, :permits)) }
+    for order in lists.take_orders(office) { orders.push((hour, order)) }
+    office.pass_hour()
+  }
+
+  expect orders.first() == if typed_days == 1 { (8, Move.complain(:kid, :photos)) } else { none }
 }

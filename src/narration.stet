@@ -1,5 +1,6 @@
 // Puts the office's news and its objections into words.
 import ./clock { date }
+import ./errands { Purpose }
 import ./household { Refusal, daily_allowance }
 import ./office { IllegalMove, News }
 import ./papers { Paper }
@@ -29,7 +30,9 @@ pub fn report(news: News) -> Text? {
 
 pub fn dated(hour: clock.Hour, sentence: Str) -> Text { "{date(hour).pad_end(9)}  {sentence}" }
 
-pub fn stuck(who: Relative, paper: Paper) -> Text { "{who.title} is STUCK at {paper.name}." }
+pub fn stuck(who: Relative, purpose: Purpose) -> Text {
+  "{who.title} is STUCK at {purpose.text()}."
+}
 
 fn stamp(paper: Paper, hour: clock.Hour) -> Text {
   terms = if paper == :permit { "APPROVED" } else { "expires {date(paper.expiry(hour))}" }

@@ -51,12 +51,17 @@ pub fn look_ahead(office: Office, lists: ErrandLists) -> Schedule {
   Schedule { applications, never_started: left, opens }
 }
 
-// Whether a relative has nothing to do until another gets a stamp. Waiting brings an errand's time
-// and its fee, but never a paper, so once this holds for all three, it holds for ever.
+// Whether a relative has nothing to do until another gets a stamp. Waiting brings an errand's time,
+// its fee and a new day to complain in, but never a paper or a complaint form. So once this holds
+// for all three, it holds for ever.
 fn is_done(office: Office, lists: ErrandLists, who: Relative) -> Bool {
   if office.lines.find(who) is not none { return false }
   errand = lists.of(who).first() else return true
-  errand.at is none and lack(office.household(:you).folder, errand.paper, office.now) is not none
+  match errand.purpose {
+    :apply(paper) =>
+      errand.at is none and lack(office.household(:you).folder, paper, office.now) is not none
+    :complain(_) => office.forms_left(:you) == 0
+  }
 }
 
 // The end of a visit that began an hour ago, and so may have just ended.

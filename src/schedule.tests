@@ -32,6 +32,25 @@ test "a bare complaint and a visit that has begun have no row" {
   expect printed(office, []) == "You wouldn't open."
 }
 
+test "a complaint on a list has no row, but holds up its relative and its line" {
+  expect printed(Office(), ["gran complain records photo", "uncle address"]) == """
+    THE LEMMONS  PAPER    JOINS      CALLED     STAMPED    EXPIRES
+    GRAN         photo    Mon 13:00  Mon 13:00  Mon 14:00  Tue 12:00
+    UNCLE        address  Mon 9:00   Mon 14:00  Mon 16:00  Wed 12:00
+    You wouldn't open.
+    """
+}
+
+test "a relative is stuck at a complaint that will have no form, and not at one that waits a day" {
+  third = each("complain zoning", "complain zoning at fri 9")
+  expect printed(Office(), ["kid complain photos complain photos photo {third} recipe"]) == """
+    THE LEMMONS  PAPER  JOINS      CALLED     STAMPED    EXPIRES
+    KID          photo  Tue 12:00  Tue 13:00  Tue 14:00  Wed 12:00
+    KID is STUCK at complain zoning.
+    You wouldn't open.
+    """
+}
+
 test "a rival who's going to be refused still gets a full visit, and any complaint" {
   var office = Office()
   office.play(:send(:bea, :sidewalk))

@@ -169,7 +169,9 @@ fn Session.wait(edit self, hours: Int) -> Text {
 fn newly_stuck(earlier: Schedule, ahead: Schedule, now: Hour) -> List<Text> {
   Family.you.relatives()
     .filter(who => earlier.stuck_at(who) is none)
-    .filter_map(who => narration.dated(now, narration.stuck(who, (try ahead.stuck_at(who)).paper)))
+    .filter_map(
+      who => narration.dated(now, narration.stuck(who, (try ahead.stuck_at(who)).purpose))
+    )
 }
 
 // Whether the player might want to change their orders on hearing this.

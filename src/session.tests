@@ -225,6 +225,14 @@ test "a wait of any length ends by saying who has become stuck" {
   expect answer.contains("for address.\nMon 12:00  KID is STUCK at lemons.\n\n=== Mon 12:00")
 }
 
+test "a complaint is written the same way in the answer and on the board" {
+  var session = Session(3)
+  expect session.respond("errands kid complain photos complain health complain zoning at tue 10")
+    == "KID's errands: complain photos, complain health, complain zoning at Tue 10:00."
+  expect session.respond("look")
+    .ends_with("then complain photos, complain health, complain zoning at Tue 10:00 (STUCK)")
+}
+
 // A player who keeps lists on paper, and types in each errand. They go by what the board says.
 type Typist { session: Session, lists: Map<Relative, List<Errand>> = Map() }
 
@@ -237,7 +245,7 @@ fn Typist.play_hour(edit self) {
     errand = @lists.get(who)?.first() else continue
     if board.status(@session.game.office, who) != "is free" { continue }
     var trial = copy @session
-    _ = trial.respond("{who.name} {errand.paper.name}")
+    _ = trial.respond("{who.name} {errand.purpose.text()}")
     is_due = if errand.at is some(hour) {
       hour <= @session.game.office.now
     } else {
