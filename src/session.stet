@@ -181,7 +181,7 @@ fn is_for_player(event: Event, lists: ErrandLists, ahead: Schedule) -> Bool {
       who.family == :you and (lists.of(who).is_empty() or ahead.stuck_at(who) is not none)
     :dismissed(who, _) => who.family == :you
     :expired(family, _) => family == :you
-    :complained(_, _) => true
+    :complained(who, _) => who.family != :you
     :joined(_, _, _) | :changed_paper(_, _) | :left(_, _) => false
     :paid(_, _) | :turned_away(_, _, _) | :morning => false
   }

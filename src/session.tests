@@ -233,6 +233,23 @@ test "a complaint is written the same way in the answer and on the board" {
     .ends_with("then complain photos, complain health, complain zoning at Tue 10:00 (STUCK)")
 }
 
+test "a listed complaint is news, but a long wait goes on until its relative is free again" {
+  var session = session_after(12, ["errands kid complain photos photo"])
+  news = session.respond("wait 8").lines()
+  expect news[0] == "Mon 9:00   KID has a COMPLAINT for Photos, about a hedge, in 1987."
+  expect news.has("Mon 12:00  KID is free again.")
+  expect session.game.office.now == 3
+}
+
+test "a typed complaint can take the form that a listed one needs" {
+  var session = session_after(12, ["errands kid complain photos complain health"])
+  expect session.respond("schedule") == "You wouldn't open."
+  _ = session.respond("complain gran zoning")
+  expect session.respond("schedule") == "KID is STUCK at complain health.\nYou wouldn't open."
+  expect not session.respond("wait").contains("KID has a COMPLAINT")
+  expect session.game.office.now == 1
+}
+
 // A player who keeps lists on paper, and types in each errand. They go by what the board says.
 type Typist { session: Session, lists: Map<Relative, List<Errand>> = Map() }
 
