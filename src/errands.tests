@@ -1,5 +1,6 @@
 import random
 import ./commands
+import ./office { News }
 
 // Lists as the player would type them on Monday at 9:00, each as in "gran photo id".
 pub fn lists_of(lines: [Str]) -> ErrandLists {
@@ -12,14 +13,19 @@ pub fn lists_of(lines: [Str]) -> ErrandLists {
   lists
 }
 
-// A list that leans towards the early papers, so that much of it can be done.
+// This leans towards the early papers, so that much of a list can be done.
+fn random_purpose(edit rng: random.Rng) -> Purpose {
+  if rng.chance(0.1) { return :complain(Window.all[rng.below(Window.all.size)]) }
+  :apply(Paper.all[rng.below(1 + rng.below(Paper.all.size))])
+}
+
 pub fn random_requests(edit rng: random.Rng, now: Hour) -> List<Request> {
   var requests = List<Request>()
   for _ in 0..rng.below(1 + rng.below(max_errands + 1)) {
-    paper = Paper.all[rng.below(1 + rng.below(Paper.all.size))]
+    purpose = random_purpose(edit rng)
     wait = rng.below(1 + rng.below(40))
     at: HourOfWeek? = if rng.chance(0.2) { (now + wait) % 40 } else { none }
-    requests.push(Request { purpose: :apply(paper), at })
+    requests.push(Request { purpose, at })
   }
 
   requests
@@ -117,4 +123,24 @@ test "a day's second complaint waits for the morning, and a game's third for eve
   }
 
   expect orders.first() == if typed_days == 1 { (8, Move.complain(:kid, :photos)) } else { none }
+}
+
+test "a listed complaint holds up its line for an ordinary visit plus 2 hours, and is free" {
+  var lists = ErrandLists(), office = Office()
+  window = each(Window.all)
+  for _ in 0..each(0..8) { office.pass_hour() }
+  lists.assign(:kid, [Request { purpose: :complain(window), at: none }], office.now)
+  for order in lists.take_orders(office) { office.play(order) }
+  office.admit_stranger(window)
+
+  var worked = 0
+  while office.lines.find(:kid) is not none {
+    expect office.lines.at(window) is [_, behind] and behind.visit is none
+    if not window.is_at_lunch(office.now) { worked += 1 }
+    office.pass_hour()
+  }
+
+  expect worked == window.pace + 2
+  expect office.take_news().has(News { hour: office.now, event: :dismissed(:kid, window) })
+  expect office.household(:you).money == 22 + 5 * clock.day(office.now)
 }

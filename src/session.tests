@@ -262,11 +262,18 @@ fn Typist.play_hour(edit self) {
     errand = @lists.get(who)?.first() else continue
     if board.status(@session.game.office, who) != "is free" { continue }
     var trial = copy @session
-    _ = trial.respond("{who.name} {errand.purpose.text()}")
+    answer = trial.respond(match errand.purpose {
+      :apply(paper) => "{who.name} {paper.name}"
+      :complain(window) => "complain {who.name} {window.name}"
+    })
+
+    // A complaint that's refused is tried again in the next hour.
+    is_complaint = errand.purpose is :complain(_)
+    if is_complaint and not answer.starts_with("{who.title} holds #") { continue }
     is_due = if errand.at is some(hour) {
       hour <= @session.game.office.now
     } else {
-      warned(trial).all(other => warned(@session).has(other))
+      is_complaint or warned(trial).all(other => warned(@session).has(other))
     }
 
     if is_due {
@@ -319,7 +326,8 @@ fn stops_after_an_hour(edit session: Session) -> Bool {
     return true
   }
 
-  var stops = answer.contains("has a COMPLAINT") or answer.contains("has EXPIRED")
+  var stops = answer.contains("has EXPIRED")
+    or rivals.any(family => answer.contains("{family.surname} has a COMPLAINT"))
   for who in Family.you.relatives() {
     stuck = stuck_lines(session, who)
     is_newly_stuck = not stuck.is_empty() and stuck_lines(before, who).is_empty()

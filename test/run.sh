@@ -27,6 +27,19 @@ grep -q 'A list holds at most 12 errands' out
 test "$(grep -cE '^(GRAN|UNCLE|KID) +(sidewalk|address) ' out)" = 36
 grep -q 'OPEN FOR BUSINESS' out
 
+# Of 36 complaints, only two get a form, and a huge list of them is refused.
+full=$(yes 'complain zoning at mon 10' | head -n 12 | tr '\n' ' ')
+{
+  for who in gran uncle kid; do echo "errands $who $full"; done
+  printf 'errands gran '; yes 'complain zoning' | head -n 1000000 | tr '\n' ' '; echo
+  echo schedule
+  yes 'wait 9223372036854775807' | head -n 100
+} | "$PROGRAM" --seed 2 > out
+grep -q 'A list holds at most 12 errands' out
+test "$(grep -c 'is STUCK at complain zoning' out)" = 3
+test "$(grep -cE '(GRAN|UNCLE|KID) has a COMPLAINT' out)" = 2
+grep -q 'OPEN FOR BUSINESS' out
+
 # An answer arrives while the input is still open.
 mkfifo input answers
 timeout 60 "$PROGRAM" --seed 1 < input > answers &
