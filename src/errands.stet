@@ -1,7 +1,7 @@
 // The player's errand lists. They're kept out of the office, so that no rival sees them.
 import ./clock { Hour, HourOfWeek, date }
 import ./forecast { forecast }
-import ./office { Move, Office, mover }
+import ./office { Move, Office, has_form_for_today, mover }
 import ./papers { Paper }
 import ./people { Family, Relative, relative_count }
 import ./windows { Window }
@@ -90,6 +90,20 @@ spec fn is_due(lists: ErrandLists, office: Office, who: Relative) -> Bool {
     and hour <= office.now
 }
 
+spec fn is_complaint_due(lists: ErrandLists, office: Office, who: Relative) -> Bool {
+  who.family == :you
+    and is_free(office, who)
+    and lists.of(who).first() is some(Errand { purpose: :complain(_), at })
+    and if at is some(hour) { hour <= office.now } else { true }
+}
+
+// Whether the day's form is still there once the first so many relatives have had their orders.
+spec fn is_form_left(office: Office, orders: [Move], considered: Int) -> Bool {
+  has_form_for_today(office, :you) and every order in orders {
+    if order is :complain(who, _) { Int(who) >= considered }
+  }
+}
+
 // Takes off the lists those errands that start as this turn ends, and returns the orders for them.
 // They're tried on a copy of the office, since each changes the forecasts for the next relative.
 pub fn ErrandLists.take_orders(edit self, office: Office) -> List<Move> {
@@ -107,6 +121,18 @@ pub fn ErrandLists.take_orders(edit self, office: Office) -> List<Move> {
     if is_due(old self, office, who) { is_sent(result, who) }
   }
 
+  // Only the want of a form holds back a complaint that's due.
+  claim every who: Relative {
+    if is_complaint_due(old self, office, who) and is_form_left(office, result, Int(who)) {
+      is_sent(result, who)
+    }
+  }
+
+  // The lists never order a complaint that the family has no form for, or two in a turn.
+  claim every order in result {
+    if order is :complain(who, _) { is_form_left(office, result, Int(who)) }
+  }
+
   var after = copy office, orders = List<Move>()
   prove Family.you.relatives() == [:gran, :uncle, :kid]
   for done, who in Family.you.relatives() {
@@ -122,6 +148,19 @@ pub fn ErrandLists.take_orders(edit self, office: Office) -> List<Move> {
 
     invariant every other: Relative {
       if Int(other) < done and is_due(old self, office, other) { is_sent(orders, other) }
+    }
+
+    invariant has_form_for_today(after, :you) == is_form_left(office, orders, done)
+    invariant every other: Relative {
+      if Int(other) < done
+          and is_complaint_due(old self, office, other)
+          and is_form_left(office, orders, Int(other)) {
+        is_sent(orders, other)
+      }
+    }
+
+    invariant every order in orders {
+      if order is :complain(other, _) { is_form_left(office, orders, Int(other)) }
     }
 
     errand = @of(who).first() else continue

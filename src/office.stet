@@ -132,7 +132,7 @@ spec fn is_same_place(one: Ticket, other: Ticket) -> Bool {
   one.number == other.number and one.window == other.window and one.holder == other.holder
 }
 
-spec fn has_form_for_today(office: Office, family: Family) -> Bool {
+pub spec fn has_form_for_today(office: Office, family: Family) -> Bool {
   office.complaints.count(complaint => complaint.family == family) < complaint_forms
     and not office.complaints.has(Complaint { family, day: clock.day(office.now) })
 }
@@ -196,6 +196,14 @@ pub fn Office.play(edit self, move: Move) {
   claim move is :complain(_, _) or every ticket in @lines.tickets {
     ticket.has_complaint
       == any held in before { held.number == ticket.number and held.has_complaint }
+  }
+
+  // A number that's taken just to complain asks for no paper, so it has no fee and can't be
+  // refused.
+  claim if move is :complain(_, _) {
+    every ticket in @lines.tickets {
+      if ticket.number == (old @lines).next_number { ticket.paper is none and ticket.has_complaint }
+    }
   }
 
   // A legal move is always allowed, whoever makes it, and has its effect.
@@ -276,7 +284,7 @@ pub fn Office.pass_hour(edit self) {
     }
   }
 
-  // The next three say what mustn't happen to a family, without relying on clerks.stet.
+  // The next four say what mustn't happen to a family, without relying on clerks.stet.
   // Nobody gets a stamp, or the promise of one, on a paper that's missing or expired.
   claim every family: Family {
     every paper: Paper {
@@ -302,6 +310,15 @@ pub fn Office.pass_hour(edit self) {
     every other in start.lines.tickets {
       if other.window == ticket.window and other.number < ticket.number {
         @lines.tickets.has(ticket)
+      }
+    }
+  }
+
+  // A family that's only there to complain pays nothing.
+  claim every family: Family {
+    if @household(family).money < start.household(family).money {
+      any ticket in start.lines.tickets {
+        ticket.holder?.family == family and ticket.paper is not none
       }
     }
   }
