@@ -69,8 +69,9 @@
   is only one too many once its paper or window has been read.
 - At the end of each of your turns, Gran, Uncle and Kid are each considered once, in that order. One
   who's in no line starts their first errand: once its time has come, or if it has none, when that
-  adds BUT to none of your forecasts. A forecast that already says BUT holds nobody back. If two
-  complaints are due in one hour, the relative who's considered first gets the day's form.
+  adds BUT to none of your forecasts. A forecast that already says BUT holds nobody back, and no
+  forecast holds back a complaint. If two complaints are due in one hour, the relative who's
+  considered first gets the day's form.
 - An errand leaves its list for good when it starts. Typed orders leave lists alone, and rivals and
   `hint` don't see them. A list reserves no form, so a typed complaint can use up the one it needs.
 - `schedule` makes the forecasts' assumptions, and ignores the game's end. A bare complaint or a

@@ -20,6 +20,7 @@ It reads and prints whole lines. Give any number of orders, and then let time pa
 | `complain gran` | make that relative's visit 2 hours longer |
 | `complain gran zoning` | take a number just to complain |
 | `errands gran photo id at tue 10 tax` | replace that relative's list of up to 12 errands |
+| `errands kid recipe complain zoning at tue 10 lemons` | the same, with a complaint as one of the errands |
 | `errands gran`, `errands gran none` | repeat the list, or empty it |
 | `schedule` | see what your numbers and lists will do |
 | `wait` or an empty line | let an hour pass |
@@ -56,6 +57,23 @@ errands left and isn't stuck, and stops when somebody becomes stuck. These lists
     errands uncle address sidewalk sign
     errands kid recipe lemons
 
+### Complaints on a list
+
+`complain WINDOW` is an errand too, with or without a time, and counts as one of the twelve. When
+it's first on the list and the relative is in no line, they take a number just to complain: once its
+time has come, or straight away if it has none. It's never added to a number that they already hold.
+It holds up that line for an ordinary visit plus 2 hours, and costs no money.
+
+Like a typed complaint, it takes one of your two forms, and you may make only one a day. If you've
+already complained today, it waits for the morning, and the rest of its list waits behind it. If
+there will be no form left for it, the relative is `STUCK` at it until you replace the list.
+
+The news reports it. `wait N` doesn't stop for that, but does when the relative is free again. It has
+no row in `schedule`, which allows for the time that it takes. The lists above lose game 21, and win
+it with this one for Kid:
+
+    errands kid recipe complain photos lemons
+
 ## What's proved
 
 - **One line each.** Each relative stands in at most one line.
@@ -78,9 +96,13 @@ errands left and isn't stuck, and stops when somebody becomes stuck. These lists
   complaint takes one of its family's forms, and a family can make only one a day.
 - **Errand lists.** The only orders given for you in a wait are your lists' for that hour. They send
   a relative of yours who's in no line for their first errand, each at most once and in order. An
-  errand with a time isn't ordered early, or held back once its relative is free. A list loses an
-  errand just when it gives that order. Typed orders leave lists alone, and typing a list makes no
-  move.
+  errand with a time isn't ordered early, and a paper whose time has come isn't held back once its
+  relative is free. A list loses an errand just when it gives that order. Typed orders leave lists
+  alone, and typing a list makes no move.
+- **Complaints on a list.** One that's first on a list is ordered just when its relative is in no
+  line, it isn't early, and the family still has a form that it may use that day. The complaint's
+  number asks for no paper, and such a number gets an ordinary visit plus the complaint's hours, and
+  pays no fee.
 - **Asking is free.** `schedule` and `errands gran` change nothing, and nor does a line that's
   refused for its wording.
 - **The end.** No hour passes and no order is taken once somebody has the permit, and only that or
@@ -100,7 +122,7 @@ never panics, or that a plan is any good.
 - That a plan comes true to the hour if nobody else turns up, and your relatives' forecasts if
   nobody moves.
 - That `schedule` comes true to the hour while its assumptions hold, and is right about who's stuck.
-- When an errand with no time starts, and that a game with lists goes exactly as if you had typed
+- When a paper with no time is ordered, and that a game with lists goes exactly as if you had typed
   their orders.
 - That rivals only choose legal moves. That's also checked at each move, and an illegal one would
   stop the program.

@@ -198,8 +198,7 @@ pub fn Office.play(edit self, move: Move) {
       == any held in before { held.number == ticket.number and held.has_complaint }
   }
 
-  // A number that's taken just to complain asks for no paper, so it has no fee and can't be
-  // refused.
+  // A number that's taken just to complain asks for no paper, so there's no fee or refusal.
   claim if move is :complain(_, _) {
     every ticket in @lines.tickets {
       if ticket.number == (old @lines).next_number { ticket.paper is none and ticket.has_complaint }

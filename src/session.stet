@@ -32,7 +32,8 @@ const help = """
     complain WHO         make that visit {complaint_hours}h longer, to hold up whoever is behind
     complain WHO WINDOW  take a number just to complain
     errands WHO LIST     replace that relative's list of up to {max_errands} errands, as in
-                         "errands gran photo id at tue 10 tax"
+                         "errands gran photo id at tue 10 tax". An errand is a
+                         paper, or "complain WINDOW", with or without a time
     errands WHO          repeat the list, or with "none" after it, empty it
     wait, or just Enter  let an hour pass
     wait N               let N hours pass, or fewer if there's news for you
@@ -46,7 +47,9 @@ const help = """
   the fee and a valid copy of everything under NEEDS. You keep what you show.
   As your turn ends, a relative who's in no line starts their next errand: when
   its time has come, or if it has none, once that adds no BUT to your forecasts.
-  A complaint uses up a form, and you may make only one a day.
+  A complaint uses up a form, and you may make only one a day. One on a list
+  takes a number of its own, at its time or straight away. If you've complained
+  today it waits for the morning, and with no form left it's STUCK.
   The office is open 9:00 to 17:00. Overnight, lines stay and papers don't age,
   and each morning brings ${daily_allowance}. The families take turns to move first in an hour.
   """
