@@ -80,50 +80,54 @@ it with this one for Kid:
 - **Strict order.** A new number goes to the back, and a free clerk who isn't at lunch calls the
   first number in the line, and no other. A place is only lost by leaving, or when its visit is
   over. A move leaves everybody else's ticket alone.
-- **Valid papers.** An application is approved just when every paper that it needs is valid in the
-  hour when it's called, the family has the fee, and a rival's plan wants it. Each approved visit
-  gets its stamp when it ends, no move can swap the paper meanwhile, and there are no other stamps.
+- **Valid papers.** Your application is approved exactly when you have the fee, and every paper that
+  it needs is valid in the hour when it's called. A rival's also has to suit its plan. Each approved
+  visit ends with a stamp for that paper, and there are no other stamps.
 - **Money.** It only changes by the listed fees of a family's own approved applications, and by the
   morning's allowance. Nobody goes into debt.
-- **A rival's plan.** Whenever the clerks call numbers, each rival holds a plan that was made for
-  it from that hour's lines, after the last move. No step of it takes a number or changes a paper in
-  that hour. The rival only pays for a paper if that plan includes the visit and uses the paper, and
-  every use from the stamp on comes before its expiry. The permit is exempt, since it ends the game.
-  This is checked at each payment, and the proof is that none skips it.
+- **A rival's plan.** A rival only pays for a paper if its plan includes the visit, has a use for the
+  paper, and doesn't show it expiring before a use. The permit is exempt, since it ends the game.
+  This is checked at each payment, and the proof is that none skips the check. The plan is made
+  afresh after the hour's last move, and counts on no more moves in that hour. So it may not be the
+  one that `plans` showed you, and a later plan may still waste the paper.
 - **The same rules for all.** Each rival gets one turn an hour, in its place in the order, and only
   moves its own relatives, just as your typed orders only move yours. What's legal is the same for
-  each family, a legal move is always allowed, and one that's refused changes nothing. Each
+  each family. The office allows every legal move, and one that it refuses changes nothing. Each
   complaint takes one of its family's forms, and a family can make only one a day.
-- **Errand lists.** The only orders given for you in a wait are your lists' for that hour. They send
-  a relative of yours who's in no line for their first errand, each at most once and in order. An
-  errand with a time isn't ordered early, and a paper whose time has come isn't held back once its
-  relative is free. A list loses an errand just when it gives that order. Typed orders leave lists
-  alone, and typing a list makes no move.
-- **Complaints on a list.** One that's first on a list is ordered just when its relative is in no
-  line, it isn't early, and the family still has a form that it may use that day. The complaint's
-  number asks for no paper, and such a number gets an ordinary visit plus the complaint's hours, and
-  pays no fee.
+- **Errand lists.** The only orders given for you in a wait are those that your lists pick for that
+  hour. A list only picks its first errand, only when its relative is in no line, and never before
+  the errand's time. It always picks a paper whose time has come, once that relative is free. The
+  lists pick in the order Gran, Uncle, Kid, and an errand leaves its list exactly when it's picked.
+  Typed orders leave lists alone, and typing a list makes no move.
+- **Complaints on a list.** One that's first on a list is picked exactly when its relative is in no
+  line, it isn't early, and the family still has a form that it may use that day. A number that's
+  taken just to complain gets an ordinary visit plus the complaint's hours and costs nothing, unless
+  you then ask for a paper on it.
 - **Asking is free.** `schedule` and `errands gran` change nothing, and nor does a line that's
   refused for its wording.
 - **The end.** No hour passes and no order is taken once somebody has the permit, and only that or
   `quit` ends a session. The end of input stops the program too, which is only tested.
+
+The proofs say which errands the lists pick, and what the office does with an order. That every
+order you type or a list picks gets to the office, and in that order, is only tested. So is that a
+list holds the errands and times that you typed.
+
+The proofs take the tables of papers, windows and relatives as given, along with the calendar, the
+allowance, the number of forms and the length of a complaint. Tests check those. No proof says that
+the program never panics, or that a plan is any good.
 
 The claims on `Office.play` say what a move does, and those on `Office.pass_hour` what an hour does,
 in the terms of src/clerks.stet. Those in src/game.stet and src/main.stet say that no other code
 makes a move, calls or drops a number, takes a fee or gives a stamp, except on a copy of the office,
 as the hints, the lists and `schedule` do.
 
-The proofs take the tables of papers, windows and relatives as given, along with the allowance, the
-number of forms and the length of a complaint. Tests check those. No proof says that the program
-never panics, or that a plan is any good.
-
 ## What's only tested
 
 - That a plan comes true to the hour if nobody else turns up, and your relatives' forecasts if
   nobody moves.
 - That `schedule` comes true to the hour while its assumptions hold, and is right about who's stuck.
-- When a paper with no time is ordered, and that a game with lists goes exactly as if you had typed
-  their orders.
+- When a list picks a paper that has no time, and that a game with lists goes exactly as if you had
+  typed their orders.
 - That rivals only choose legal moves. That's also checked at each move, and an illegal one would
   stop the program.
 - When each rival complains, and which complaint it picks.
