@@ -43,3 +43,47 @@ I planted four slips in a copy, one at a time, and `stet prove` passed with each
 the lists' complaints, a list that stores every time as the present hour, a legal typed order that's
 refused before it gets to the office, and days of four hours for the one complaint a day. The
 program has none of them, but README.md's wording was wide enough to rule them out.
+
+## 2027-01-07, at 0219dcc: no bug found
+
+### What I tried
+
+The last review looked mostly at the player's side, so this one took the rivals, the old versions
+and the program's input and output.
+
+- All 100,000 games that the program can pick for you, only waiting. Somebody opened in each, within
+  65 office hours, and none took more than 0.2 seconds.
+- 3,000 games in which I crowded the lines, complained, or raced without taking the permit. All
+  ended, the longest after 153 hours. None of the 130,170 plans that `plans` showed had a relative in
+  two lines, a clerk booked twice or at lunch, a line out of order, a debt or an expired need.
+- 2,000 games by the hints, half of them with stray orders. Whenever `plans` was asked after both
+  rivals had moved, they then paid just what it showed. In 2,000 more, the hint took the permit in
+  all 61 positions where it could be had at once.
+- Rule 10, against builds of the old program: 1,000 random games with no lists at 0d1b919, and 1,000
+  with lists of papers at f193e93. Each printed the same, to the byte.
+- The program piped into itself, a folder or nothing as its input, a full disk as its output, a
+  byte order mark, no last newline, 400,000 orders in one turn, repeated orders, and replaying a
+  picked seed.
+
+### For the owner to decide
+
+The last review's four questions are still open. These three could also hurt a player.
+
+1. **Retyping a list can put an errand off for a week.** The only way to change a list is to type it
+   all again, and a time that has just passed then means next week. In game 3, type `gran address`,
+   `errands gran photo at mon 10 id`, `wait` and `wait`. The photo is overdue, and `schedule` has it
+   at Mon 13:00. Now add an errand, by `errands gran photo at mon 10 id tax`. The photo moves to
+   `Mon 10:00 wk2`, long after the game's end, and the answer's only sign of that is `wk2`. That's
+   the ticket's "next such office hour". Nor can you paste a list back as it's printed, since its
+   commas are refused. Should an errand that's retyped unchanged keep its time?
+2. **`complain WHO WINDOW` can delay your own paper.** `help` and README.md say that it takes a number
+   just to complain. But if the relative is already waiting in that line, it's added to that number.
+   In game 3, `gran address` and `complain gran records` move her stamp from Mon 13:00 to Mon 16:00.
+   The answer doesn't mention a complaint, and even `leave gran` doesn't bring the form back. Should
+   it be refused, or should `help` say so?
+3. **A hint never gives up a number that has a complaint on it, even one that will be refused.** In
+   game 3, after `gran permit` and `complain gran`, it says `kid recipe, uncle photo, wait`. Gran is
+   then DENIED, and is at the window until Mon 12:00. Without the complaint it says `leave gran`. A
+   rival also sees a complaint through, so the hint is what a rival would do. Should it warn you?
+
+The rivals aren't evenly matched: the Crabbs won 92,734 of the 100,000 games in which I only waited.
