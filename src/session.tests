@@ -195,6 +195,13 @@ fn session_after(seed: u64, lines: [Str]) -> Session {
   session
 }
 
+test "adding to a list doesn't put an overdue errand off for a week" {
+  var session =
+    session_after(3, ["gran address", "errands gran photo at mon 10 id", "wait", "wait"])
+  expect session.respond("errands gran photo at mon 10 id tax")
+    == "GRAN's errands: photo at Mon 10:00, id, tax."
+}
+
 test "a long wait goes on past a stamp, only if that relative has errands and isn't stuck" {
   // The second photo waits for two rivals, and for lunch.
   (list, hour) = each(("photo", 1), ("photo photo", 5), ("photo photo sign", 1))
