@@ -6,7 +6,7 @@ pub type Hour = Int where it >= 0
 pub const opening_time = 9
 pub const hours_per_day = 8
 const weekdays: [Str; 5] = ["Mon", "Tue", "Wed", "Thu", "Fri"]
-const hours_per_week = weekdays.size * hours_per_day
+pub const hours_per_week = weekdays.size * hours_per_day
 
 // A time such as Tuesday at 10:00, in no week in particular.
 pub type HourOfWeek = Int where 0 <= it < hours_per_week

@@ -40,7 +40,36 @@ pub fn ErrandLists.new() -> ErrandLists { ErrandLists {} }
 
 pub fn ErrandLists.of(self, who: Relative) -> [Errand] { @by_relative[Int(who)] }
 
+// Whether an errand has the purpose that was typed, and the same weekday and hour, or none.
+spec fn is_typed_as(errand: Errand, request: Request) -> Bool {
+  errand.purpose == request.purpose and match errand.at {
+    some(hour) => request.at is some(time) and hour % clock.hours_per_week == time
+    none => request.at is none
+  }
+}
+
 pub fn ErrandLists.assign(edit self, who: Relative, requests: [Request], now: Hour) {
+  spec replaced = (old self).of(who)
+
+  // The list holds just what was typed, and no other list changes.
+  claim @of(who).size == requests.size
+  claim every at, request in requests { is_typed_as(@of(who)[at], request) }
+  claim every other: Relative { other == who or @of(other) == (old self).of(other) }
+
+  // Retyping an errand unchanged never changes its time.
+  claim every at, request in requests {
+    every earlier in replaced {
+      if is_typed_as(earlier, request) { @of(who)[at] == earlier }
+    }
+  }
+
+  // Every other time is in the week that begins with this hour.
+  claim every errand in @of(who) {
+    if errand.at is some(hour) and not replaced.has(errand) {
+      now <= hour < now + clock.hours_per_week
+    }
+  }
+
   @by_relative[Int(who)] = requests.map(request => Errand {
     purpose: request.purpose,
     at: request.at.map(time => clock.next_such(time, now)),
