@@ -26,6 +26,7 @@
 10. A game with no lists prints what it did before there were lists, and one with no complaint on
     any list prints what it did before lists took complaints, apart from `help`.
 11. A complaint from a list holds up its line for an ordinary visit plus 2 hours, and costs no money.
+12. Retyping an errand unchanged never changes its time.
 
 ## Other rules that a player would notice
 
@@ -64,8 +65,7 @@
 - Your relatives' forecasts assume that nobody moves, and that strangers and rivals get a full
   visit. They allow for your own family's fees, stamps and refusals. A window's "next opening"
   assumes a full visit for everybody.
-- An errand's time is fixed when the list is typed, as the next such office hour, counting this one.
-  A line with several mistakes is refused for the first, reading from the left. A thirteenth errand
+- A line with several mistakes is refused for the first, reading from the left. A thirteenth errand
   is only one too many once its paper or window has been read.
 - At the end of each of your turns, Gran, Uncle and Kid are each considered once, in that order. One
   who's in no line starts their first errand: once its time has come, or if it has none, when that

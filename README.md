@@ -46,6 +46,13 @@ none of your forecasts. An errand with a time, such as `at tue 10` or `at tue 10
 next such hour instead, counting this one, and then starts whatever the forecast. An errand that has
 started is off the list for good, even if it's refused or you give up the place.
 
+To change a list, type it again, without commas. An errand with the same paper or complaint window,
+weekday and hour as any on the list that it replaces gets that errand's time, even if it has passed.
+So you can't move an errand to the same hour of next week just by retyping it, or have it on one list
+for both weeks. To move it, take it off first, as with `errands gran none`. Every other time means
+the next such hour, even for an errand that has already started, or that was on another relative's
+list.
+
 `schedule` shows each application that's still to be called, who's `STUCK` at an errand that would
 never start, and when you would open. It assumes that you give no more orders, that nobody else
 moves or arrives, and that strangers and rivals get full visits, and it ignores the game's end.

@@ -1,5 +1,5 @@
 // The player's errand lists. They're kept out of the office, so that no rival sees them.
-import ./clock { Hour, HourOfWeek, date }
+import ./clock { Hour, HourOfWeek, date, hours_per_week }
 import ./forecast { forecast }
 import ./office { Move, Office, has_form_for_today, mover }
 import ./papers { Paper }
@@ -35,6 +35,16 @@ pub fn Errand.text(self) -> Text {
 }
 
 pub type ErrandLists { by_relative: [List<Errand>; relative_count] = [[]; relative_count] }
+  // No list has the same errand in two different weeks, so a retyped one has just one time to keep.
+  claim every list in @by_relative {
+    every one in list {
+      every other in list {
+        if one.purpose == other.purpose and one.at is some(hour) and other.at is some(other_hour) {
+          hour == other_hour or hour % hours_per_week != other_hour % hours_per_week
+        }
+      }
+    }
+  }
 
 pub fn ErrandLists.new() -> ErrandLists { ErrandLists {} }
 
@@ -43,37 +53,51 @@ pub fn ErrandLists.of(self, who: Relative) -> [Errand] { @by_relative[Int(who)] 
 // Whether an errand has the purpose that was typed, and the same weekday and hour, or none.
 spec fn is_typed_as(errand: Errand, request: Request) -> Bool {
   errand.purpose == request.purpose and match errand.at {
-    some(hour) => request.at is some(time) and hour % clock.hours_per_week == time
+    some(hour) => request.at is some(time) and hour % hours_per_week == time
     none => request.at is none
   }
 }
 
-pub fn ErrandLists.assign(edit self, who: Relative, requests: [Request], now: Hour) {
-  spec replaced = (old self).of(who)
+// Retyping an errand unchanged never changes its time. Every other time is in the week that begins
+// with this hour.
+spec fn is_meant_by(errand: Errand, request: Request, replaced: [Errand], now: Hour) -> Bool {
+  is_typed_as(errand, request)
+    and (every earlier in replaced {
+      if is_typed_as(earlier, request) { errand == earlier }
+    })
+    and (replaced.has(errand)
+      or if errand.at is some(hour) { now <= hour < now + hours_per_week } else { true })
+}
 
+pub fn ErrandLists.assign(edit self, who: Relative, requests: [Request], now: Hour) {
   // The list holds just what was typed, and no other list changes.
+  spec replaced = (old self).of(who)
   claim @of(who).size == requests.size
-  claim every at, request in requests { is_typed_as(@of(who)[at], request) }
+  claim every at, request in requests { is_meant_by(@of(who)[at], request, replaced, now) }
   claim every other: Relative { other == who or @of(other) == (old self).of(other) }
 
-  // Retyping an errand unchanged never changes its time.
-  claim every at, request in requests {
-    every earlier in replaced {
-      if is_typed_as(earlier, request) { @of(who)[at] == earlier }
+  var list = List<Errand>()
+  for done, request in requests {
+    invariant list.size == done
+    invariant every at, errand in list { is_meant_by(errand, requests[at], replaced, now) }
+
+    list.push(errand_for(request, @of(who), now))
+  }
+
+  @by_relative[Int(who)] = list
+}
+
+// An errand that's on the list being replaced keeps its time, even if that has passed.
+fn errand_for(request: Request, replaced: [Errand], now: Hour) -> Errand {
+  purpose = request.purpose
+  time = request.at else return Errand { purpose, at: none }
+  for errand in replaced {
+    if errand.purpose == purpose and errand.at is some(hour) and hour % hours_per_week == time {
+      return errand
     }
   }
 
-  // Every other time is in the week that begins with this hour.
-  claim every errand in @of(who) {
-    if errand.at is some(hour) and not replaced.has(errand) {
-      now <= hour < now + clock.hours_per_week
-    }
-  }
-
-  @by_relative[Int(who)] = requests.map(request => Errand {
-    purpose: request.purpose,
-    at: request.at.map(time => clock.next_such(time, now)),
-  })
+  Errand { purpose, at: clock.next_such(time, now) }
 }
 
 spec fn is_free(office: Office, who: Relative) -> Bool {
