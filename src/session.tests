@@ -257,6 +257,22 @@ test "a typed complaint can take the form that a listed one needs" {
   expect session.game.office.now == 1
 }
 
+test "a list that leaves its relative stuck says so" {
+  var session = Session(3)
+  expect session.respond("errands gran id") == "GRAN's errands: id.\nGRAN is STUCK at id."
+}
+
+test "giving up a place that a list depends on says who's stuck" {
+  var session = session_after(3, ["gran address", "errands uncle sidewalk"])
+  expect session.respond("leave gran") == "GRAN is free.\nUNCLE is STUCK at sidewalk."
+}
+
+test "using up a form that a list depends on says who's stuck" {
+  var session = session_after(3, ["gran photo", "errands kid complain photos complain health"])
+  answer = session.respond(each("complain gran", "complain uncle zoning"))
+  expect answer.lines() is [_, "KID is STUCK at complain health."]
+}
+
 // A player who keeps lists on paper, and types in each errand. They go by what the board says.
 type Typist { session: Session, lists: Map<Relative, List<Errand>> = Map() }
 
