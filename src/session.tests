@@ -377,3 +377,52 @@ test "with lists, a long wait stops just when the player is needed" (seed: u32) 
     expect session.game.office == hourly.game.office and session.lists == hourly.lists
   }
 }
+
+// An order of any kind, which the office may refuse.
+fn random_order(edit rng: random.Rng, now: Hour) -> Text {
+  who = Family.you.relatives()[rng.below(3)].name
+  match rng.below(5) {
+    0 => "{who} {Paper.all[rng.below(1 + rng.below(Paper.all.size))].name}"
+    1 => "leave {who}"
+    2 => "complain {who}"
+    3 => "complain {who} {Window.all[rng.below(Window.all.size)].name}"
+    else => {
+      list = random_requests(edit rng, now)
+        .map(request => Errand { purpose: request.purpose, at: request.at }.text())
+      "errands {who} {if list.is_empty() { "none" } else { list.join(" ") }}"
+    }
+  }
+}
+
+test "nobody is stuck after an accepted order or a wait, unless its answer says so" (seed: u32) {
+  set_time_limit(120s)
+  var session = Session(seed), rng = random.new(seed)
+  loop {
+    for _ in 0..3 {
+      before = copy session
+      reply = session.respond(random_order(edit rng, session.game.office.now))
+      answer = reply.lines()
+      if ["holds #", "is free.", "'s errands: "].any(words => answer[0].contains(words)) {
+        stuck = Family.you.relatives().flat_map(who => stuck_lines(session, who))
+        expect answer[1..].join("\n") == stuck.join("\n")
+      } else {
+        expect answer.size == 1
+        expect session.game.office == before.game.office and session.lists == before.lists
+      }
+    }
+
+    for line in ["errands gran", "errands kid visa"] {
+      expect not session.respond(line).contains("STUCK")
+    }
+
+    // A wait's answer ends with the board, which has each list under its relative.
+    news = session.respond("wait {1 + rng.below(8)}")
+    if session.is_over { return }
+    rows = news.lines()
+    for who in Family.you.relatives() {
+      at = rows.find_last_where(row => row.starts_with("  {who.title} ")) else panic("no row")
+      is_marked = rows.get(at + 1) is some(list) and list.contains("(STUCK)")
+      expect is_marked == not stuck_lines(session, who).is_empty()
+    }
+  }
+}
