@@ -27,6 +27,8 @@
     any list prints what it did before lists took complaints, apart from `help`.
 11. A complaint from a list holds up its line for an ordinary visit plus 2 hours, and costs no money.
 12. Retyping an errand unchanged never changes its time.
+13. While the game goes on, nobody is stuck after an accepted order or a wait unless its answer says
+    so. A wait says so on its board.
 
 ## Other rules that a player would notice
 

@@ -57,6 +57,9 @@ list.
 never start, and when you would open. It assumes that you give no more orders, that nobody else
 moves or arrives, and that strangers and rivals get full visits, and it ignores the game's end.
 
+The answer to every accepted order ends with the `STUCK` lines that `schedule` would then print, even
+those you've seen before. An order is a paper, `leave`, `complain` or a new list, even `none`.
+
 The board shows each list under its relative. `wait N` goes on past the stamp of a relative who has
 errands left and isn't stuck, and stops when somebody becomes stuck. These lists win game 28:
 

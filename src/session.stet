@@ -100,7 +100,7 @@ fn Session.obey(edit self, command: Command) -> Text {
     :complain(who, window) => @order(who, :complain(who, window else @window_of(who)))
     :set_errands(who, requests) => {
       @lists.assign(who, requests, @game.office.now)
-      @recite_errands(who)
+      @confirm(@recite_errands(who))
     }
     :show_errands(who) => @recite_errands(who)
     :wait(hours) => @wait(hours)
@@ -132,7 +132,12 @@ fn Session.order(edit self, who: Relative, move: Move) -> Text {
 
   @game.play(move)
   _ = @game.take_news()  // The status says the same, and adds the forecast.
-  "{who.title} {board.status(@game.office, who)}."
+  @confirm("{who.title} {board.status(@game.office, who)}.")
+}
+
+// The answer to an accepted order goes on to say who's stuck, even if that isn't news.
+fn Session.confirm(self, take answer: Text) -> Text {
+  ([answer] + advice.stuck_report(look_ahead(@game.office, @lists))).join("\n")
 }
 
 fn Session.wait(edit self, hours: Int) -> Text {

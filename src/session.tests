@@ -138,7 +138,7 @@ test "following the hints wins some games, and loses some to each rival" {
 test "a list is replaced, repeated and emptied, and shown on the board" {
   var session = Session(3)
   expect session.respond("errands gran") == "GRAN's errands: none."
-  expect session.respond("errands gran sign") == "GRAN's errands: sign."
+  expect session.respond("errands gran sign") == "GRAN's errands: sign.\nGRAN is STUCK at sign."
   answer = "GRAN's errands: photo, photo at Tue 10:00, address."
   expect session.respond("ERRANDS Gran photo photo at tue 10 address") == answer
   expect session.respond("errands gran") == answer
@@ -163,10 +163,10 @@ test "an errand's time is the next such hour, counting this one" {
 
 test "refused lines and typed orders leave a list alone" {
   var session = Session(3)
-  answer = session.respond("errands gran photo id")
+  _ = session.respond("errands gran photo id")
   for line in ["errands gran tax visa", "errands gran tax at tue", "gran photo", "leave gran"] {
     _ = session.respond(line)
-    expect session.respond("errands gran") == answer
+    expect session.respond("errands gran") == "GRAN's errands: photo, id."
   }
 }
 
@@ -235,7 +235,10 @@ test "a wait of any length ends by saying who has become stuck" {
 test "a complaint is written the same way in the answer and on the board" {
   var session = Session(3)
   expect session.respond("errands kid complain photos complain health complain zoning at tue 10")
-    == "KID's errands: complain photos, complain health, complain zoning at Tue 10:00."
+    == """
+      KID's errands: complain photos, complain health, complain zoning at Tue 10:00.
+      KID is STUCK at complain zoning.
+      """
   expect session.respond("look")
     .ends_with("then complain photos, complain health, complain zoning at Tue 10:00 (STUCK)")
 }

@@ -36,7 +36,8 @@ full=$(yes 'complain zoning at mon 10' | head -n 12 | tr '\n' ' ')
   yes 'wait 9223372036854775807' | head -n 100
 } | "$PROGRAM" --seed 2 > out
 grep -q 'A list holds at most 12 errands' out
-test "$(grep -c 'is STUCK at complain zoning' out)" = 3
+# The three lists are answered with one, two and three of these, and the schedule has three.
+test "$(grep -c 'is STUCK at complain zoning' out)" = 9
 test "$(grep -cE '(GRAN|UNCLE|KID) has a COMPLAINT' out)" = 2
 grep -q 'OPEN FOR BUSINESS' out
 

@@ -35,6 +35,7 @@ You have $22 and 2 complaint forms.
   KID   is free
 > ERRANDS Kid recipe COMPLAIN Zoning at tue 10:00 lemons
 KID's errands: recipe, complain zoning at Tue 10:00, lemons.
+KID is STUCK at lemons.
 > errands kid complain
 The windows are photos, records, health, zoning and permits.
 > errands kid photo complain mayor
@@ -49,10 +50,12 @@ Give an office hour, as in: at tue 10
 KID's errands: recipe, complain zoning at Tue 10:00, lemons.
 > errands gran photo photo photo photo photo photo photo photo photo photo photo complain health
 GRAN's errands: photo, photo, photo, photo, photo, photo, photo, photo, photo, photo, photo, complain health.
+KID is STUCK at lemons.
 > errands gran photo photo photo photo photo photo photo photo photo photo photo photo complain health
 A list holds at most 12 errands.
 > errands gran none
 GRAN's errands: none.
+KID is STUCK at lemons.
 > look
 === Mon 9:00 ==================================================================
 PHOTOS   Mr. Flash, 1h each, lunch 12-13       next opening Mon 9:00

@@ -39,6 +39,7 @@ You wouldn't open.
 GRAN's errands: none.
 > ERRANDS Gran photo id at tue 10 tax
 GRAN's errands: photo, id at Tue 10:00, tax.
+GRAN is STUCK at tax.
 > errands gran photo at mon 17
 Give an office hour, as in: at tue 10
 > errands gran photo at tue
@@ -53,8 +54,10 @@ A list holds at most 12 errands.
 GRAN's errands: photo, id at Tue 10:00, tax.
 > errands kid photo photo photo photo photo photo photo photo photo photo photo photo
 KID's errands: photo, photo, photo, photo, photo, photo, photo, photo, photo, photo, photo, photo.
+GRAN is STUCK at tax.
 > errands kid none
 KID's errands: none.
+GRAN is STUCK at tax.
 > errands gran none
 GRAN's errands: none.
 > wait 2

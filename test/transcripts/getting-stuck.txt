@@ -35,8 +35,10 @@ You have $22 and 2 complaint forms.
   KID   is free
 > errands gran photo id tax permit
 GRAN's errands: photo, id, tax, permit.
+GRAN is STUCK at id.
 > errands uncle address sidewalk sign
 UNCLE's errands: address, sidewalk, sign.
+GRAN is STUCK at permit.
 > errands kid recipe lemons
 KID's errands: recipe, lemons.
 > schedule

@@ -35,6 +35,7 @@ You have $22 and 2 complaint forms.
   KID   is free
 > errands gran sidewalk
 GRAN's errands: sidewalk.
+GRAN is STUCK at sidewalk.
 > errands kid address
 KID's errands: address.
 > schedule

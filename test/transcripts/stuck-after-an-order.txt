@@ -1,0 +1,61 @@
+Game 3 of PLEASE TAKE A NUMBER
+
+You are the Lemmons. You, the Crabbs and the Pruitts all want the same corner
+for a lemonade stand, and the first family to get the permit has it. The
+permit takes other papers, which take other papers, and all of them expire.
+
+Type "gran address" to put Gran in line, and Enter alone to let an hour pass.
+There's also "help", and "hint".
+
+=== Mon 9:00 ==================================================================
+PHOTOS   Mr. Flash, 1h each, lunch 12-13       next opening Mon 9:00
+RECORDS  Mrs. Dewey, 2h each, lunch 13-14      next opening Mon 11:00
+  < #3 stranger
+HEALTH   Dr. Pith, 2h each, lunch 11-13        next opening Mon 9:00
+ZONING   Mr. Sloe, 3h each, lunch 12-13        next opening Mon 16:00
+  < #1 stranger < #2 stranger
+PERMITS  Ms. Finch, 1h each, lunch 13-15       next opening Mon 9:00
+
+PAPER     AT       FEE  LASTS  NEEDS            YOURS EXPIRES
+photo     Photos   $2   6h                      -
+address   Records  $2   12h                     -
+recipe    Health   $2   10h                     -
+id        Photos   $3   14h    photo address    -
+sidewalk  Zoning   $4   12h    address          -
+tax       Records  $2   8h     id               -
+sign      Permits  $3   6h     id sidewalk      -
+lemons    Health   $3   5h     id recipe        -
+permit    Permits  $5          tax sign lemons  -
+Crabbs   $22  no valid papers
+Pruitts  $22  no valid papers
+
+You have $22 and 2 complaint forms.
+  GRAN  is free
+  UNCLE is free
+  KID   is free
+> gran address
+GRAN holds #4 at Records: called Mon 11:00, address stamped Mon 13:00.
+> errands uncle sidewalk
+UNCLE's errands: sidewalk.
+> leave gran
+GRAN is free.
+UNCLE is STUCK at sidewalk.
+> gran photo
+GRAN holds #5 at Photos: called Mon 9:00, photo stamped Mon 10:00.
+UNCLE is STUCK at sidewalk.
+> kid address
+KID holds #6 at Records: called Mon 11:00, address stamped Mon 13:00.
+> errands kid complain photos at tue 9 complain health at wed 9 recipe
+KID's errands: complain photos at Tue 9:00, complain health at Wed 9:00, recipe.
+> complain gran
+GRAN holds #5 at Photos: called Mon 9:00, photo stamped Mon 12:00.
+KID is STUCK at complain health.
+> schedule
+THE LEMMONS  PAPER     JOINS     CALLED     STAMPED    EXPIRES
+GRAN         photo     in line   Mon 9:00   Mon 12:00  Tue 10:00
+KID          address   in line   Mon 11:00  Mon 13:00  Wed 9:00
+UNCLE        sidewalk  Mon 9:00  Mon 16:00  Tue 11:00  Wed 15:00
+KID is STUCK at complain health.
+You wouldn't open.
+> errands kid recipe
+KID's errands: recipe.
