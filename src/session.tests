@@ -50,6 +50,14 @@ test "a complaint goes on the number that's held, even one with no paper" {
   expect session.respond("complain kid") == "A family may only complain once a day."
 }
 
+test "a complaint that names a window isn't added to the number that's held there" {
+  var session = session_after(3, ["gran address"])
+  office = copy session.game.office
+  expect session.respond("complain gran records")
+    == "GRAN is already in line at Records. To add a complaint: complain gran"
+  expect session.game.office == office
+}
+
 test "the player's own complaint isn't news, and doesn't stop a wait" {
   var session = Session(1)
   _ = session.respond("complain kid zoning")
