@@ -94,6 +94,16 @@ fn Session.obey(edit self, command: Command) -> Text {
   claim if command is :set_errands(_, _) { identical(@game, old @game) }
   claim command is :set_errands(_, _) | :wait(_) or @lists == old @lists
 
+  // An order that's refused changes nothing.
+  claim if fails and command is not :wait(_) { identical(self, old self) }
+
+  // Only `complain WHO` adds a complaint to a number that's already held.
+  claim command is :complain(_, none) | :wait(_) or every held in (old @game).office.lines.tickets {
+    every ticket in @game.office.lines.tickets {
+      if ticket.number == held.number { ticket.has_complaint == held.has_complaint }
+    }
+  }
+
   match command {
     :send(who, paper) => @order(who, :send(who, paper))
     :leave(who) => @order(who, :leave(who))
