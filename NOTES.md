@@ -29,6 +29,7 @@
 12. Retyping an errand unchanged never changes its time.
 13. While the game goes on, nobody is stuck after an accepted order or a wait unless its answer says
     so. A wait says so on its board.
+14. A `complain WHO WINDOW` that I type never adds to a number that's already held.
 
 ## Other rules that a player would notice
 
@@ -46,6 +47,8 @@
 - Nobody can leave, change their paper or add a complaint once their number is called.
 - A family has two complaint forms for the game, and may use one a day. A form is spent even if its
   holder leaves the line. A bare complaint takes an ordinary visit plus the 2 hours.
+- `complain WHO WINDOW` only answers that the relative is already in that line if there's no other
+  reason to refuse it, so the `complain WHO` that it suggests would be allowed.
 - The families take turns to move first in an hour, and you're first in the opening hour.
 - Three strangers are in line at the start. More join at random, but not a line that already has
   three people in it.

@@ -18,7 +18,7 @@ It reads and prints whole lines. Give any number of orders, and then let time pa
 | `gran address` | take a number for a paper. The relatives are `gran`, `uncle` and `kid`. One who's already waiting in that line keeps the place, and asks for the new paper |
 | `leave gran` | give up a place |
 | `complain gran` | make that relative's visit 2 hours longer |
-| `complain gran zoning` | take a number just to complain |
+| `complain gran zoning` | take a number just to complain. It's refused if that relative is already in a line, even that one |
 | `errands gran photo id at tue 10 tax` | replace that relative's list of up to 12 errands |
 | `errands kid recipe complain zoning at tue 10 lemons` | the same, with a complaint as one of the errands |
 | `errands gran`, `errands gran none` | repeat the list, or empty it |

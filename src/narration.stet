@@ -64,6 +64,8 @@ pub fn objection(illegal: IllegalMove) -> Text {
   match illegal {
     :in_another_line(who, window) =>
       "{who.title} is in line at {window.title}. To give up that place: leave {who.name}"
+    :already_in_line(who, window) =>
+      "{who.title} is already in line at {window.title}. To add a complaint: complain {who.name}"
     :at_the_window(who) => "{who.title} is at the window, and the clerk hasn't finished."
     :not_in_line(who) => "{who.title} isn't in a line."
     :already_complaining(who) => "{who.title} already has a complaint to make."

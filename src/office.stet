@@ -27,6 +27,7 @@ pub spec fn mover(move: Move) -> Relative {
 
 pub type IllegalMove =
   | in_another_line(Relative, Window)
+  | already_in_line(Relative, Window)
   | at_the_window(Relative)
   | not_in_line(Relative)
   | already_complaining(Relative)
@@ -86,6 +87,18 @@ pub fn Office.forms_left(self, family: Family) -> Int {
 pub fn Office.bar_to_complaint(self, family: Family) -> IllegalMove? {
   if @forms_left(family) == 0 { return :out_of_forms }
   if @complaints.has(Complaint { family, day: clock.day(@now) }) { :complained_today } else { none }
+}
+
+// Whether a complaint would be allowed, and would go on a number that's already held.
+pub fn Office.can_add_complaint(self, relative: Relative, window: Window) -> Bool {
+  claim result
+    == (is_legal(self, :complain(relative, window)) and @lines.find(relative) is not none)
+
+  held = @lines.ticket_of(relative) else return false
+  held.window == window
+    and held.visit is none
+    and not held.has_complaint
+    and @bar_to_complaint(relative.family) is none
 }
 
 // What has happened since the last call.

@@ -107,7 +107,14 @@ fn Session.obey(edit self, command: Command) -> Text {
   match command {
     :send(who, paper) => @order(who, :send(who, paper))
     :leave(who) => @order(who, :leave(who))
-    :complain(who, window) => @order(who, :complain(who, window else @window_of(who)))
+    :complain(who, none) => @order(who, :complain(who, @window_of(who)))
+    :complain(who, some(window)) => {
+      if @game.office.can_add_complaint(who, window) {
+        fail IllegalMove.already_in_line(who, window)
+      }
+
+      @order(who, :complain(who, window))
+    }
     :set_errands(who, requests) => {
       @lists.assign(who, requests, @game.office.now)
       @confirm(@recite_errands(who))

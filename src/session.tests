@@ -58,6 +58,29 @@ test "a complaint that names a window isn't added to the number that's held ther
   expect session.game.office == office
 }
 
+test "a complaint that names a window gives any other reason to refuse it first" {
+  (monday, tuesday, reason) = each(
+    ("look", "gran photo", "GRAN is in line at Photos. To give up that place: leave gran"),
+    (
+      "gran sidewalk, complain gran",
+      "look",
+      "GRAN is at the window, and the clerk hasn't finished.",
+    ),
+    ("kid sidewalk, complain gran zoning", "look", "GRAN already has a complaint to make."),
+    ("look", "gran sidewalk, complain kid photos", "A family may only complain once a day."),
+    (
+      "complain kid photos",
+      "gran sidewalk, complain kid photos",
+      "You've used all your complaint forms.",
+    ),
+  )
+
+  var session = session_after(3, monday.split(',').list())
+  while session.game.office.now < 8 { _ = session.respond("wait") }
+  for line in tuesday.split(',') { _ = session.respond(line) }
+  expect session.respond("complain gran zoning") == reason
+}
+
 test "the player's own complaint isn't news, and doesn't stop a wait" {
   var session = Session(1)
   _ = session.respond("complain kid zoning")
