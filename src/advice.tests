@@ -1,3 +1,7 @@
+import random
+import ./lines { Ticket }
+import ./papers { Paper }
+import ./people { Relative }
 import ./positions
 
 test "a hint doesn't give up a place just to get it back" {
@@ -5,4 +9,65 @@ test "a hint doesn't give up a place just to get it back" {
   expect hint(office) == "Gran suggests: wait"
   office.play(:send(:uncle, :permit))
   expect hint(office) == "Gran suggests: leave uncle, wait"
+}
+
+// Each place in each line after these orders, whatever its number.
+fn places_after(take office: Office, orders: [Move]) -> List<Ticket> {
+  for order in orders { office.play(order) }
+  office.lines.tickets
+    .map(ticket => Ticket { ..ticket, number: 0 })
+    .sorted_by(ticket => Int(ticket.window))
+}
+
+fn is_for(order: Move, group: [Relative]) -> Bool {
+  order is :send(who, _) | :leave(who) and group.has(who)
+}
+
+const groups: [[Relative]] = [
+  [:gran],
+  [:uncle],
+  [:kid],
+  [:gran, :uncle],
+  [:gran, :kid],
+  [:uncle, :kid],
+  [:gran, :uncle, :kid],
+]
+
+fn expect_just_the_needed_orders(office: Office) {
+  // The hint has a rival's orders, in their order, and all of a relative's or none.
+  planned = scheduled_moves(office, :you)
+  said = hint(office)
+  kept = planned.filter(order => said.contains("{command(order)},"))
+  expect said == "Gran suggests: {kept.map(order => "{command(order)}, ").join("")}wait"
+  for who in Family.you.relatives() {
+    own = kept.filter(order => is_for(order, [who]))
+    expect own.is_empty() or own == planned.filter(order => is_for(order, [who]))
+  }
+
+  // They come to the same thing, and wouldn't without anybody's.
+  wanted = places_after(office, planned)
+  expect places_after(office, kept) == wanted
+  for group in groups {
+    fewer = kept.filter(order => not is_for(order, group))
+    expect fewer == kept or places_after(office, fewer) != wanted
+  }
+}
+
+// Few plans give up a place and go back to the same line, so this starts from hours when one does.
+test "a hint has just those of a rival's orders that make a difference" (seed: u32) {
+  set_time_limit(120s)
+  (game, hour) = each((72, 16), (219, 16), (240, 17), (353, 9), (554, 16))
+  var office = positions.after_hints(u64(game), hour), rng = random.new(seed)
+  for _ in 0..6 {
+    anybody = Relative.all[rng.below(Relative.all.size)]
+    paper = Paper.all[rng.below(Paper.all.size)]
+    match rng.below(4) {
+      0 => office.admit_stranger(paper.window)
+      1 => office.play(:send(anybody, paper)) catch _ {}
+      2 => office.play(:leave(anybody)) catch _ {}
+      else => for order in scheduled_moves(office, :you) { office.play(order) }
+    }
+
+    expect_just_the_needed_orders(office)
+  }
 }
