@@ -81,4 +81,7 @@
   `hint` don't see them. A list reserves no form, so a typed complaint can use up the one it needs.
 - `schedule` makes the forecasts' assumptions, and ignores the game's end. A bare complaint or a
   visit that has begun has no row, but a permit that's already paid for still opens the stand.
+- A hint leaves out the two orders that give up a place and take it again, if the lines would have
+  the same people and papers in the same order without them. It keeps both if the relative would go
+  further back, or come back for another paper. Rivals still make such moves.
 - Commands ignore case, and `send` may come before `gran address`. The end of input ends the game.

@@ -3,11 +3,13 @@ import unicode
 import ./clock { date }
 import ./narration
 import ./office { Move, Office }
-import ./people { Family, rivals }
+import ./papers { Paper }
+import ./people { Family, Relative, rivals }
 import ./plan { Plan, Step }
 import ./planner { make_plan }
 import ./rival { scheduled_moves }
 import ./schedule { Application, Schedule }
+import ./windows { Window }
 
 // The leaders are those who have already had their turn in this hour.
 pub fn rival_plans(office: Office, leaders: [Family]) -> Text {
@@ -63,8 +65,32 @@ fn row(visit: Application) -> List<Text> {
 
 // What a rival would do in the player's place, apart from complaining.
 pub fn hint(office: Office) -> Text {
-  commands = scheduled_moves(office, :you).map(move => command(move))
+  commands = without_round_trips(office, scheduled_moves(office, :you)).map(move => command(move))
   "Gran suggests: {(commands + ["wait"]).join(", ")}"
+}
+
+// Leaves out each pair of moves that gives up a place and takes it again, to no effect. Relatives
+// are tried in the order that they rejoin, since one can only stay put if those ahead of them do.
+fn without_round_trips(office: Office, moves: [Move]) -> List<Move> {
+  var kept = copy moves
+  for move in moves {
+    if move is :send(who, _) and moves.has(:leave(who)) {
+      fewer = kept.filter(other => other != move and other != :leave(who))
+      if lines_after(office, fewer) == lines_after(office, moves) { kept = fewer }
+    }
+  }
+
+  kept
+}
+
+// Who would stand in each line after these moves, and for which paper.
+fn lines_after(office: Office, moves: [Move]) -> List<List<(Relative?, Paper?)>> {
+  var after = copy office
+  for move in moves {
+    after.play(move) catch _ { panic("a hint only has legal moves") }
+  }
+
+  Window.all.map(window => after.lines.at(window).map(ticket => (ticket.holder, ticket.paper)))
 }
 
 fn command(move: Move) -> Text {

@@ -1,7 +1,5 @@
 import random
 import ./lines { Ticket }
-import ./papers { Paper }
-import ./people { Relative }
 import ./positions
 
 test "a hint doesn't give up a place just to get it back" {
@@ -33,16 +31,10 @@ const groups: [[Relative]] = [
   [:gran, :uncle, :kid],
 ]
 
-fn expect_just_the_needed_orders(office: Office) {
-  // The hint has a rival's orders, in their order, and all of a relative's or none.
-  planned = scheduled_moves(office, :you)
-  said = hint(office)
-  kept = planned.filter(order => said.contains("{command(order)},"))
-  expect said == "Gran suggests: {kept.map(order => "{command(order)}, ").join("")}wait"
-  for who in Family.you.relatives() {
-    own = kept.filter(order => is_for(order, [who]))
-    expect own.is_empty() or own == planned.filter(order => is_for(order, [who]))
-  }
+fn expect_just_the_needed_orders(office: Office, planned: [Move], kept: [Move]) {
+  // The orders stay in their order, with all of a relative's or none.
+  movers = Family.you.relatives().filter(who => kept.any(order => is_for(order, [who])))
+  expect kept == planned.filter(order => is_for(order, movers))
 
   // They come to the same thing, and wouldn't without anybody's.
   wanted = places_after(office, planned)
@@ -68,6 +60,32 @@ test "a hint has just those of a rival's orders that make a difference" (seed: u
       else => for order in scheduled_moves(office, :you) { office.play(order) }
     }
 
-    expect_just_the_needed_orders(office)
+    planned = scheduled_moves(office, :you)
+    said = hint(office)
+    kept = planned.filter(order => said.contains("{command(order)},"))
+    expect said == "Gran suggests: {kept.map(order => "{command(order)}, ").join("")}wait"
+    expect_just_the_needed_orders(office, planned, kept)
   }
+}
+
+test "only the needed orders are kept, however many relatives leave and rejoin" (seed: u32) {
+  papers: [Paper] = [:photo, :photo, :photo, :id, :address]
+  var office = Office(), rng = random.new(seed), relatives = Family.you.relatives()
+  rng.shuffle(edit relatives)
+  for who in relatives {
+    if rng.chance(0.9) { office.play(:send(who, papers[rng.below(papers.size)])) }
+    if rng.chance(0.1) { office.admit_stranger(:photos) }
+  }
+
+  var leaving = List<Move>(), joining = List<Move>()
+  rng.shuffle(edit relatives)
+  for who in relatives {
+    if rng.chance(0.1) { continue }
+    if office.lines.find(who) is not none { leaving.push(:leave(who)) }
+    if rng.chance(0.9) { joining.push(:send(who, papers[rng.below(papers.size)])) }
+  }
+
+  rng.shuffle(edit leaving)
+  planned = leaving + joining
+  expect_just_the_needed_orders(office, planned, without_round_trips(office, planned))
 }

@@ -1,6 +1,7 @@
 // Please Take a Number: reads the player's lines, and prints the session's answers.
 import cli
 import io
+import ./advice
 import ./errands { ErrandLists }
 import ./game { Game }
 import ./household { Household }
@@ -30,7 +31,7 @@ claim never uses rival.take_turn except [Game.end_turn]
 claim never uses Office.play except [
   Game.play,
   rival.take_turn,
-  rival.scheduled_moves,
+  advice.hint,
   ErrandLists.take_orders,
   schedule.look_ahead,
 ]
