@@ -2,12 +2,7 @@
 
 ## Open questions about the spec
 
-- **What if a listed complaint is due, but the family can't complain?** The ticket says that it
-  starts once its time has come, or straight away, and doesn't mention the two forms or the one
-  complaint a day. Rules 6 and 8 outrank that, so it takes a form as a typed one does. If the family
-  has complained today, it waits for the next morning. If no form will be left, it stays on the list
-  and the relative is STUCK at it. Either way it holds up the rest of that list. Should it be
-  dropped instead?
+None.
 
 ## Rules that must always hold
 

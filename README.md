@@ -31,9 +31,12 @@ It reads and prints whole lines. Give any number of orders, and then let time pa
 
 The board shows each line from the front, with whoever is at the window in brackets, and then
 each paper's fee, needs and expiry date. Under it is a forecast for each relative, which says `BUT`
-if they're heading for a refusal. This plays the first hour:
+if they're heading for a refusal. It's no promise: a rival who leaves a line can get you called
+early, and refused if your papers aren't ready. This plays the first hour:
 
     printf 'gran address\nuncle photo\nkid recipe\nwait\n' | tmp/main --seed 3
+
+A hint sees a complaint through, as a rival does, so it never gives up a number that has one on it.
 
 A game usually takes two to four office days. The hints alone win about one game in four, and
 with well-aimed complaints, about one in three.

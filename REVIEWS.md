@@ -1,5 +1,8 @@
 # Reviews
 
+The owner has since settled the questions in these first two reviews. README.md and NOTES.md have
+today's rules.
+
 ## 2027-01-07, at 4d72353: no bug found
 
 ### What I tried

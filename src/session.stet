@@ -45,6 +45,8 @@ const help = """
 
   You can take a number with no papers at all. But when it's called, you need
   the fee and a valid copy of everything under NEEDS. You keep what you show.
+  A rival who leaves a line can get you called early, and refused if your papers
+  aren't ready.
   As your turn ends, a relative who's in no line starts their next errand: when
   its time has come, or if it has none, once that adds no BUT to your forecasts.
   A complaint uses up a form, and you may make only one a day. One on a list
