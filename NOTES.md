@@ -19,7 +19,8 @@ None.
    orders just before each hour's wait.
 9. `schedule` changes nothing, and comes true to the hour for as long as its assumptions hold.
 10. A game with no lists prints what it did before there were lists, and one with no complaint on
-    any list prints what it did before lists took complaints, apart from `help`.
+    any list prints what it did before lists took complaints. The exceptions are `help`, what rules
+    12 to 14 change, and the orders that a hint leaves out.
 11. A complaint from a list holds up its line for an ordinary visit plus 2 hours, and costs no money.
 12. Retyping an errand unchanged never changes its time.
 13. While the game goes on, nobody is stuck after an accepted order or a wait unless its answer says

@@ -112,18 +112,23 @@ it with this one for Kid:
   the errand's time. It always picks a paper whose time has come, once that relative is free. The
   lists pick in the order Gran, Uncle, Kid, and an errand leaves its list exactly when it's picked.
   Typed orders leave lists alone, and typing a list makes no move.
+- **Typing a list.** A new list holds just the errands that were read from your line, with their
+  weekdays and hours, and no other list changes. Retyping an errand unchanged never changes its
+  time, and every other time is the next such hour.
 - **Complaints on a list.** One that's first on a list is picked exactly when its relative is in no
   line, it isn't early, and the family still has a form that it may use that day. A number that's
   taken just to complain gets an ordinary visit plus the complaint's hours and costs nothing, unless
   you then ask for a paper on it.
-- **Asking is free.** `schedule` and `errands gran` change nothing, and nor does a line that's
-  refused for its wording.
+- **Typed complaints.** `complain WHO` is the only order you can type that adds a complaint to a
+  number that's already held. `complain WHO WINDOW` never does.
+- **Asking is free.** `schedule` and `errands gran` change nothing. Nor does a line that's refused
+  for its wording, or an order that's refused.
 - **The end.** No hour passes and no order is taken once somebody has the permit, and only that or
   `quit` ends a session. The end of input stops the program too, which is only tested.
 
 The proofs say which errands the lists pick, and what the office does with an order. That every
-order you type or a list picks gets to the office, and in that order, is only tested. So is that a
-list holds the errands and times that you typed.
+order you type or a list picks gets to the office, and in that order, is only tested. So is reading
+a typed list, and handing it on with the right relative and the present hour.
 
 The proofs take the tables of papers, windows and relatives as given, along with the calendar, the
 allowance, the number of forms and the length of a complaint. Tests check those. No proof says that
@@ -139,6 +144,9 @@ as the hints, the lists and `schedule` do.
 - That a plan comes true to the hour if nobody else turns up, and your relatives' forecasts if
   nobody moves.
 - That `schedule` comes true to the hour while its assumptions hold, and is right about who's stuck.
+- That the answer to each accepted order and each wait says who's stuck, while the game goes on.
+- That a hint leads to the same lines as a rival's orders would, and never gives up a place just to
+  take it again for the same paper.
 - When a list picks a paper that has no time, and that a game with lists goes exactly as if you had
   typed their orders.
 - That rivals only choose legal moves. That's also checked at each move, and an illegal one would
