@@ -48,7 +48,8 @@ fn expect_just_the_needed_orders(office: Office, planned: [Move], kept: [Move]) 
 // Few plans give up a place and go back to the same line, so this starts from hours when one does.
 test "a hint has just those of a rival's orders that make a difference" (seed: u32) {
   set_time_limit(120s)
-  (game, hour) = each((72, 16), (219, 16), (240, 17), (353, 9), (554, 16))
+  starts = [(72, 16), (219, 16), (240, 17), (353, 9), (554, 16)]
+  (game, hour) = starts[Int(seed) % starts.size]
   var office = positions.after_hints(u64(game), hour), rng = random.new(seed)
   for _ in 0..6 {
     anybody = Relative.all[rng.below(Relative.all.size)]
