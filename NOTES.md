@@ -18,14 +18,12 @@ None.
 8. An errand list only does what I could have typed: the game goes exactly as if I had given those
    orders just before each hour's wait.
 9. `schedule` changes nothing, and comes true to the hour for as long as its assumptions hold.
-10. A game with no lists prints what it did before there were lists, and one with no complaint on
-    any list prints what it did before lists took complaints. The exceptions are `help`, what rules
-    12 to 14 change, and the orders that a hint leaves out.
-11. A complaint from a list holds up its line for an ordinary visit plus 2 hours, and costs no money.
-12. Retyping an errand unchanged never changes its time.
-13. While the game goes on, nobody is stuck after an accepted order or a wait unless its answer says
-    so. A wait says so on its board.
-14. A `complain WHO WINDOW` that I type never adds to a number that's already held.
+10. A number that's taken just to complain, from a list or not, holds up its line for an ordinary
+    visit plus 2 hours, and costs no money.
+11. Retyping an errand unchanged never changes its time.
+12. While the game goes on, nobody is stuck after an accepted order, a new list or a wait unless its
+    answer says so. A wait says so on its board.
+13. A `complain WHO WINDOW` that I type never adds to a number that's already held.
 
 ## Other rules that a player would notice
 
@@ -41,8 +39,7 @@ None.
   lost. So does a rival's change of mind at the window.
 - Lunch stops a clerk from calling numbers, and interrupts a visit that has begun.
 - Nobody can leave, change their paper or add a complaint once their number is called.
-- A family has two complaint forms for the game, and may use one a day. A form is spent even if its
-  holder leaves the line. A bare complaint takes an ordinary visit plus the 2 hours.
+- A complaint form is spent even if its holder leaves the line.
 - `complain WHO WINDOW` only answers that the relative is already in that line if there's no other
   reason to refuse it, so the `complain WHO` that it suggests would be allowed.
 - The families take turns to move first in an hour, and you're first in the opening hour.
@@ -50,33 +47,26 @@ None.
   three people in it.
 - A family that has paid for its permit plans nothing more, and no rival complains about you once
   you have.
-- A rival's "current plan" is the one that it makes in the hour when it would pay, after everybody
-  has moved. It plans afresh every hour, so a later plan can still let the paper go to waste.
 - Nobody cuts in. A rival adds a complaint to a number that's already ahead of yours, or takes one
   just before it guesses that you will, so it may complain even if you're in no line.
 - Rivals see your papers and your places. They only aim complaints at you, and only when they
   reckon that it delays you more than them. The Pruitts do so if you're level with them or ahead,
   and the Crabbs even if you're up to 3 hours behind.
-- `wait N` stops early when one of your visits ends, a paper of yours expires, or a rival complains.
-  But it goes on past the stamp of a relative who has errands left and isn't stuck. It also stops,
-  and says so after the other news, when a relative is stuck who wasn't an hour before.
-- A relative is stuck if any errand on their list would never start, wherever it is. Nobody is
-  reported stuck in the hour when somebody opens. The report leaves out the errand's time, as in
-  `KID is STUCK at complain zoning.`
+- The news that stops a `wait N` is that one of your visits ends, a paper of yours expires, or a
+  rival complains. A relative who's stuck, and wasn't an hour before, is reported after the other
+  news.
+- Nobody is reported stuck in the hour when somebody opens. The report leaves out the errand's time,
+  as in `KID is STUCK at complain zoning.`
 - Your relatives' forecasts assume that nobody moves, and that strangers and rivals get a full
   visit. They allow for your own family's fees, stamps and refusals. A window's "next opening"
   assumes a full visit for everybody.
 - A line with several mistakes is refused for the first, reading from the left. A thirteenth errand
   is only one too many once its paper or window has been read.
-- At the end of each of your turns, Gran, Uncle and Kid are each considered once, in that order. One
-  who's in no line starts their first errand: once its time has come, or if it has none, when that
-  adds BUT to none of your forecasts. A forecast that already says BUT holds nobody back, and no
-  forecast holds back a complaint. If two complaints are due in one hour, the relative who's
-  considered first gets the day's form.
-- An errand leaves its list for good when it starts. Typed orders leave lists alone, and rivals and
-  `hint` don't see them. A list reserves no form, so a typed complaint can use up the one it needs.
-- `schedule` makes the forecasts' assumptions, and ignores the game's end. A bare complaint or a
-  visit that has begun has no row, but a permit that's already paid for still opens the stand.
+- Rivals and `hint` don't see your lists.
+- A list reserves no form, so a typed complaint can use up the one it needs. If two listed
+  complaints are due in one hour, the relative who's considered first gets the day's form.
+- In `schedule`, a visit that has begun or is only for a complaint has no row, but a permit that's
+  already paid for still opens the stand.
 - A hint leaves out the two orders that give up a place and take it again, if the lines would have
   the same people and papers in the same order without them. It keeps both if the relative would go
   further back, or come back for another paper. Rivals still make such moves.
