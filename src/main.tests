@@ -16,6 +16,7 @@ test "a seed repeats a game, and nothing is read after quit" with scenarios {
 test "the end of input ends the game, and a bad seed is refused" with scenarios {
   scenarios.run(main, autostart: false, () => {
     expect run_command("", input: "").exit_code == 0
-    expect run_command("--seed lemon").exit_code == 2
+    refused = run_command("--seed lemon")
+    expect refused.exit_code == 2 and refused.stdout == "" and refused.stderr.contains("integer")
   })
 }
