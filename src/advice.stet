@@ -1,4 +1,4 @@
-// Shows what lies ahead: each family's schedule, and a hint for the player.
+// Shows what lies ahead: the rivals' plans, the player's schedule, and a hint.
 import unicode
 import ./clock { date }
 import ./narration
@@ -7,14 +7,14 @@ import ./papers { Paper }
 import ./people { Family, Relative, rivals }
 import ./plan { Plan, Step }
 import ./planner { make_plan }
-import ./rival { scheduled_moves }
+import ./rival { planned_moves }
 import ./schedule { Application, Schedule }
 import ./windows { Window }
 
-// The leaders are those who have already had their turn in this hour.
-pub fn rival_plans(office: Office, leaders: [Family]) -> Text {
+// The families in `moved` have already had their turn in this hour.
+pub fn rival_plans(office: Office, moved: [Family]) -> Text {
   rivals
-    .map(family => rival_plan(family, make_plan(office, family, has_moved: leaders.has(family))))
+    .map(family => rival_plan(family, make_plan(office, family, has_moved: moved.has(family))))
     .join("\n\n")
 }
 
@@ -65,7 +65,7 @@ fn row(visit: Application) -> List<Text> {
 
 // What a rival would do in the player's place, apart from complaining.
 pub fn hint(office: Office) -> Text {
-  commands = without_round_trips(office, scheduled_moves(office, :you)).map(move => command(move))
+  commands = without_round_trips(office, planned_moves(office, :you)).map(move => command(move))
   "Gran suggests: {(commands + ["wait"]).join(", ")}"
 }
 
@@ -107,7 +107,7 @@ test "a hint names the commands to type" {
   expect hint(office) == "Gran suggests: leave gran, kid recipe, uncle address, gran photo, wait"
 }
 
-test "the schedules show each rival's way to the permit" {
+test "the plans show each rival's way to the permit" {
   var office = Office()
   office.play(:send(:bea, :address))
   rows = rival_plans(office, []).lines().map(line => line.words().list().join(" "))

@@ -58,10 +58,10 @@ test "a hint has just those of a rival's orders that make a difference" (seed: u
       0 => office.admit_stranger(paper.window)
       1 => office.play(:send(anybody, paper)) catch _ {}
       2 => office.play(:leave(anybody)) catch _ {}
-      else => for order in scheduled_moves(office, :you) { office.play(order) }
+      else => for order in planned_moves(office, :you) { office.play(order) }
     }
 
-    planned = scheduled_moves(office, :you)
+    planned = planned_moves(office, :you)
     said = hint(office)
     kept = planned.filter(order => said.contains("{command(order)},"))
     expect said == "Gran suggests: {kept.map(order => "{command(order)}, ").join("")}wait"

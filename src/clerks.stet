@@ -26,7 +26,7 @@ pub spec fn time_after(office: Office, ticket: Ticket, hours: Int) -> Int {
 }
 
 // Whether an application has valid papers, and suits the family's plan if it has one.
-pub spec fn is_in_order(office: Office, ticket: Ticket) -> Bool {
+pub spec fn is_eligible(office: Office, ticket: Ticket) -> Bool {
   ticket.holder is some(relative)
     and ticket.paper is some(paper)
     and has_valid_papers(office.household(relative.family).folder, paper, office.now)
@@ -42,7 +42,7 @@ pub spec fn fee_due(office: Office, family: Family, window: Window) -> Int {
   ticket = office.lines.tickets.first_where(ticket => ticket.window == window) else return 0
   paper = ticket.paper else return 0
   is_due =
-    ticket.holder?.family == family and is_called(office, ticket) and is_in_order(office, ticket)
+    ticket.holder?.family == family and is_called(office, ticket) and is_eligible(office, ticket)
   if is_due { paper.fee } else { 0 }
 }
 
@@ -56,7 +56,7 @@ pub spec fn money_after(office: Office, family: Family, windows: Int) -> Int {
 
 // Whether the clerk who calls this number approves the application.
 pub spec fn is_granted(office: Office, ticket: Ticket) -> Bool {
-  is_in_order(office, ticket)
+  is_eligible(office, ticket)
     and ticket.holder is some(relative)
     and ticket.paper is some(paper)
     and paper.fee <= money_after(office, relative.family, Int(ticket.window))

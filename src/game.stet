@@ -1,4 +1,4 @@
-// The order of play, and the strangers who wander in.
+// Whose turn it is, and the strangers who wander in.
 import random
 import ./office { Move, News, Office, mover }
 import ./people { Family, family_count, rivals }
@@ -40,8 +40,10 @@ pub fn Game.play(edit self, move: Move) {
 
 pub fn Game.take_news(edit self) -> List<News> { @office.take_news() }
 
-// The rivals who have already had their turn in this hour.
-pub fn Game.leaders(self) -> [Family] { rivals_around_player(@office.now % family_count).0 }
+// Those whose turn came before the player's in this hour.
+pub fn Game.rivals_who_have_moved(self) -> [Family] {
+  rivals_around_player(@office.now % family_count).0
+}
 
 // Whether a family's plan is one that the planner made for it, from the office as it stands.
 spec fn has_fresh_plan(office: Office, family: Family) -> Bool {
@@ -95,8 +97,8 @@ pub fn Game.end_turn(edit self) {
     }
   }
 
-  // The rivals who follow the player move before the hour passes, and those who lead in the next
-  // hour move after it. Each gets its turn, in order, and only one.
+  // The rivals who follow the player move before the hour passes, and those whom the player follows
+  // in the next hour move after it. Each gets just one turn, and none moves out of turn.
   spec hour = (old @office).now
   claim Office.pass_hour.calls.size == 1
   claim before rival.take_turn(office, family) {
@@ -139,7 +141,7 @@ pub fn Game.end_turn(edit self) {
   if @rng.chance(stranger_chance) { @admit_stranger() }
   (before, _) = rivals_around_player(@office.now % family_count)
 
-  // The same steps, for the rivals who lead.
+  // The same steps, for the rivals who move before the player.
   prove every family: Family { before.has(family) == follows(:you, family, hour + 1) }
   for family in before { rival.take_turn(edit @office, family) }
   prove every family in before { has_moved(family, hour + 1) }

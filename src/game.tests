@@ -115,7 +115,7 @@ test "whatever the player does, the rules hold and somebody opens" (
       :order(:send(who, paper)) => game.play(:send(players_own(who), paper)) catch _ {}
       :order(:leave(who)) => game.play(:leave(players_own(who))) catch _ {}
       :order(:complain(who, window)) => game.play(:complain(players_own(who), window)) catch _ {}
-      :follow_plan => for move in rival.scheduled_moves(game.office, :you) { game.play(move) }
+      :follow_plan => for move in rival.planned_moves(game.office, :you) { game.play(move) }
       :wait => auditor.watch_hour(edit game)
     }
   }
@@ -146,7 +146,7 @@ test "the rules hold through every kind of refusal" {
     var game = Game(u64(seed)), auditor = Auditor {}
     while game.office.winner() is none {
       expect game.office.now < 200
-      for move in rival.scheduled_moves(game.office, :you) { game.play(move) }
+      for move in rival.planned_moves(game.office, :you) { game.play(move) }
       for who in Family.you.relatives() {
         paper = Paper.all[rng.below(Paper.all.size)]
         move: Move = if rng.chance(0.05) { :complain(who, paper.window) } else { :send(who, paper) }
@@ -166,15 +166,15 @@ test "the rules hold through every kind of refusal" {
 
 fn players_own(who: Relative) -> Relative { Family.you.relatives()[Int(who) % 3] }
 
-fn order_of_play(turn: Int) -> List<Family> {
+fn families_in_turn(turn: Int) -> List<Family> {
   (before, after) = rivals_around_player(turn)
   copy before + [Family.you] + after
 }
 
 test "each family moves once an hour, and they take turns to go first" {
-  expect order_of_play(0) == [:you, :crabb, :pruitt]
-  expect order_of_play(1) == [:crabb, :pruitt, :you]
-  expect order_of_play(2) == [:pruitt, :you, :crabb]
+  expect families_in_turn(0) == [:you, :crabb, :pruitt]
+  expect families_in_turn(1) == [:crabb, :pruitt, :you]
+  expect families_in_turn(2) == [:pruitt, :you, :crabb]
 }
 
 // The move that a piece of news reports, if it reports one.
@@ -224,7 +224,7 @@ test "a rival doesn't pay for a paper that it's then too late to use" {
 
   var game = Game(u64(seed)), office = Office()
   while game.office.now <= hour {
-    for move in rival.scheduled_moves(game.office, :you) { game.play(move) }
+    for move in rival.planned_moves(game.office, :you) { game.play(move) }
     office = settle(edit game)
   }
 

@@ -1,4 +1,4 @@
-// A family's schedule for the rest of its papers, and the test that it makes before paying.
+// A family's plan for the rest of its papers, and the test that it makes before paying.
 import ./clock { Hour }
 import ./papers { Paper, needs }
 import ./people { Relative }

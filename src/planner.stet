@@ -1,8 +1,8 @@
-// Schedules a family's remaining papers against the lines as they stand.
+// Plans a family's remaining papers against the lines as they stand.
 //
-// For one order of the papers, it books each in turn at the earliest hour that it can. Where a need
-// would have expired by then, it moves that need later, or adds a renewal, and books them all
-// again. It tries every order, and keeps the schedule that opens the stand first.
+// For one sequence of the papers, it books each in turn at the earliest hour that it can. Where a
+// need would have expired by then, it moves that need later, or adds a renewal, and books them all
+// again. It tries every sequence, and keeps the plan that opens the stand first.
 import ./clock { Hour }
 import ./household { daily_allowance }
 import ./lines { Ticket }
@@ -12,17 +12,17 @@ import ./people { Family, Relative }
 import ./plan { Plan, Step }
 import ./windows { Window }
 
-// In some orders, two papers push each other later for ever. This is when to try the next order.
+// In some sequences, two papers push each other later for ever. This is when to try the next one.
 const max_repairs = 24
 
-// Every order of the papers in which each comes after its needs.
-const orders: List<List<Paper>> = orders_after([])
+// Every sequence of the papers in which each comes after its needs.
+const paper_sequences: List<List<Paper>> = sequences_starting_with([])
 
-fn orders_after(first: [Paper]) -> List<List<Paper>> {
+fn sequences_starting_with(first: [Paper]) -> List<List<Paper>> {
   if first.size == paper_count { return [copy first] }
   Paper.all
     .filter(paper => not first.has(paper) and needs(paper).all(need => first.has(need)))
-    .flat_map(paper => orders_after(copy first + [paper]))
+    .flat_map(paper => sequences_starting_with(copy first + [paper]))
 }
 
 // A relative, who's free from some hour on, and may hold a number that's still waiting.
@@ -52,7 +52,7 @@ pub spec fn needs_no_move_before(office: Office, step: Step, hour: Int) -> Bool 
   }
 }
 
-// The plan has no steps if the permit is already paid for, or if no order worked. A family that
+// The plan has no steps if the permit is already paid for, or if no sequence worked. A family that
 // has had its turn in this hour can't move again until the next.
 pub fn make_plan(office: Office, family: Family, has_moved: Bool = false) -> Plan {
   claim every step in result.steps { step.relative.family == family }
@@ -62,12 +62,13 @@ pub fn make_plan(office: Office, family: Family, has_moved: Bool = false) -> Pla
 
   outlook = survey(office, family, has_moved)
   if outlook.coming.is_due_after(:permit, office.now) { return Plan {} }
-  orders.filter_map(order => outlook.schedule(order)).min_by(plan => rank(plan)) else Plan {}
+  paper_sequences.filter_map(sequence => outlook.plan_for(sequence)).min_by(plan => rank(plan))
+    else Plan {}
 }
 
 // Prefers an early opening, then low fees, and then getting each paper out of the way.
 fn rank(plan: Plan) -> (Int, Int, Int) {
-  finish = plan.finish() else panic("every schedule ends with the permit")
+  finish = plan.finish() else panic("every plan ends with the permit")
   (finish, plan.steps.sum(step => step.paper.fee), plan.steps.sum(step => step.called))
 }
 
@@ -135,7 +136,7 @@ spec fn Outlook.allows(self, step: Step) -> Bool {
   }
 }
 
-fn Outlook.schedule(self, order: [Paper]) -> Plan? {
+fn Outlook.plan_for(self, sequence: [Paper]) -> Plan? {
   claim if result is some(plan) {
     every step in plan.steps { @allows(step) }
   }
@@ -146,7 +147,7 @@ fn Outlook.schedule(self, order: [Paper]) -> Plan? {
 
   for _ in 0..max_repairs {
     var steps = List<Step>(), booked = Folder {}, is_sound = true
-    for paper in order {
+    for paper in sequence {
       earliest = not_before[Int(paper)] else continue
       step = @earliest_step(paper, earliest, steps, booked)
       for need in needs(paper) {
@@ -297,7 +298,7 @@ pub fn departures(office: Office, family: Family, plan: Plan) -> List<Move> {
 }
 
 // The moves that the plan calls for in this hour, once its departures are made.
-pub fn errands(office: Office, plan: Plan) -> List<Move> {
+pub fn due_moves(office: Office, plan: Plan) -> List<Move> {
   plan.steps.filter_map(step => {
     is_due = match office.lines.ticket_of(step.relative) {
       some(ticket) => step.joins is none and ticket.paper != step.paper

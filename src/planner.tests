@@ -1,6 +1,6 @@
 import ./office { News }
 import ./positions
-import ./rival { scheduled_moves }
+import ./rival { planned_moves }
 
 // Carries out a plan without ever revising it, and returns when the stand opened. By then every
 // step has to have got its stamp, at the hour that was planned.
@@ -65,7 +65,7 @@ fn plan_after_departures(edit office: Office, family: Family) -> Plan {
 test "a plan that's made during a visit comes true too" (start: StartingHour, crowds: [Crowd; 5]) {
   var office = crowded_office(start, crowds)
   while office.winner() is none {
-    for move in scheduled_moves(office, :crabb) { office.play(move) }
+    for move in planned_moves(office, :crabb) { office.play(move) }
     for ticket in office.lines.tickets {
       relative = ticket.holder else continue
       is_next =
@@ -101,14 +101,14 @@ test "a place is kept for another paper, or given up if it would come too soon" 
   office.play(:send(:otto, :permit))
   plan = make_plan(office, :crabb)
   expect departures(office, :crabb, plan) == [:leave(:otto)]
-  expect errands(office, plan).has(:send(:bea, :address))
+  expect due_moves(office, plan).has(:send(:bea, :address))
 }
 
 test "a family that has paid for its permit plans nothing more" {
   var office = Office()
   while not office.lines.tickets.any(ticket => ticket.paper == Paper.permit) {
     office.pass_hour()
-    for move in errands(office, make_plan(office, :crabb)) { office.play(move) }
+    for move in due_moves(office, make_plan(office, :crabb)) { office.play(move) }
   }
 
   // A complaint makes the visit long enough for the family to get another turn.
@@ -125,7 +125,7 @@ fn fees(plan: Plan) -> Int { plan.steps.sum(step => step.paper.fee) }
 test "a family would rather open sooner than pay less" {
   office = positions.after_hints(782, 10)
   outlook = survey(office, :crabb, has_moved: false)
-  others = orders.filter_map(order => outlook.schedule(order))
+  others = paper_sequences.filter_map(order => outlook.plan_for(order))
   plan = make_plan(office, :crabb)
   expect others.any(other => fees(other) < fees(plan))
   expect plan.finish() == others.filter_map(other => other.finish()).min()

@@ -3,20 +3,20 @@ import ./lines { Ticket }
 import ./office { Move, Office, mover }
 import ./people { Family }
 import ./plan { Plan }
-import ./planner { departures, errands, is_committed, make_plan }
+import ./planner { departures, due_moves, is_committed, make_plan }
 
 // The moves that a family's best plan calls for in this hour.
-pub fn scheduled_moves(office: Office, family: Family) -> List<Move> {
+pub fn planned_moves(office: Office, family: Family) -> List<Move> {
   claim every move in result { mover(move).family == family }
 
   plan = make_plan(office, family)
   leaving = departures(office, family, plan)
-  if leaving.is_empty() { return errands(office, plan) }
+  if leaving.is_empty() { return due_moves(office, plan) }
 
   // Leaving shortens the lines, so the times have to be worked out again.
   var after = copy office
   for move in leaving { play(edit after, move) }
-  leaving + scheduled_moves(after, family)
+  leaving + planned_moves(after, family)
 }
 
 pub fn take_turn(edit office: Office, family: Family) {
@@ -31,7 +31,7 @@ pub fn take_turn(edit office: Office, family: Family) {
     ticket.holder?.family == family or (old office).lines.tickets.has(ticket)
   }
 
-  for move in scheduled_moves(office, family) { play(edit office, move) }
+  for move in planned_moves(office, family) { play(edit office, move) }
   if best_complaint(office, family) is some(move) { play(edit office, move) }
 }
 

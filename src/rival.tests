@@ -10,7 +10,7 @@ test "a rival's complaint always sets the player back" (seed: u8) {
     }
 
     for family in Family.all {
-      for move in scheduled_moves(office, family) { office.play(move) }
+      for move in planned_moves(office, family) { office.play(move) }
       if family != :you and best_complaint(office, family) is some(move) {
         before = make_plan(office, :you).finish() else panic("the player has no plan")
         office.play(move)
@@ -37,14 +37,14 @@ test "a spare relative gets to the player's last window first" {
   var office = Office()
   while not make_plan(office, :you).steps
       .all(step => step.paper == :permit and step.joins is some(hour) and hour <= office.now + 1) {
-    for move in scheduled_moves(office, :you) { office.play(move) }
+    for move in planned_moves(office, :you) { office.play(move) }
     office.pass_hour()
   }
 
   expect best_complaint(office, :pruitt) == :complain(:ada, :permits)
 }
 
-type Upset = order(Move) | stranger(Window) | hour
+type Upset = move(Move) | stranger(Window) | hour
 type Upsets = List<Upset> where it.size <= 40
 
 // An illegal move would panic. This reaches lines that the rivals' own plans seldom lead to.
@@ -52,7 +52,7 @@ test "a rival's moves are legal, wherever its relatives stand" (upsets: Upsets) 
   var office = Office()
   for upset in upsets {
     match upset {
-      :order(move) => office.play(move) catch _ {}
+      :move(move) => office.play(move) catch _ {}
       :stranger(window) => office.admit_stranger(window)
       :hour => office.pass_hour()
     }
@@ -94,7 +94,7 @@ fn race(family: Family, crowds: [Int; 5], hours: Int) -> Office {
 
   loop {
     for racer in [family, Family.you] {
-      for move in scheduled_moves(office, racer) { office.play(move) }
+      for move in planned_moves(office, racer) { office.play(move) }
     }
 
     if office.now == hours { return office }

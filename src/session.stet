@@ -125,7 +125,7 @@ fn Session.obey(edit self, command: Command) -> Text {
     :wait(hours) => @wait(hours)
     :look => @draw_board()
     :schedule => advice.players_schedule(look_ahead(@game.office, @lists))
-    :plans => advice.rival_plans(@game.office, @game.leaders())
+    :plans => advice.rival_plans(@game.office, @game.rivals_who_have_moved())
     :hint => advice.hint(@game.office)
     :help => help
     :quit => {
