@@ -1,9 +1,9 @@
 import random
+import ./helpers { after_hints, random_paper, random_relative }
 import ./lines { Ticket }
-import ./positions
 
 test "a hint doesn't give up a place just to get it back" {
-  var office = positions.after_hints(353, 9)
+  var office = after_hints(353, 9)
   expect hint(office) == "Gran suggests: wait"
   office.play(:send(:uncle, :permit))
   expect hint(office) == "Gran suggests: leave uncle, wait"
@@ -50,10 +50,10 @@ test "a hint has just those of a rival's orders that make a difference" (seed: u
   set_time_limit(120s)
   starts = [(72, 16), (219, 16), (240, 17), (353, 9), (554, 16)]
   (game, hour) = starts[Int(seed) % starts.size]
-  var office = positions.after_hints(u64(game), hour), rng = random.new(seed)
+  var office = after_hints(u64(game), hour), rng = random.new(seed)
   for _ in 0..6 {
-    anybody = Relative.all[rng.below(Relative.all.size)]
-    paper = Paper.all[rng.below(Paper.all.size)]
+    anybody = random_relative(edit rng)
+    paper = random_paper(edit rng)
     match rng.below(4) {
       0 => office.admit_stranger(paper.window)
       1 => office.play(:send(anybody, paper)) catch _ {}

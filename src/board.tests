@@ -1,5 +1,5 @@
 import random
-import ./errands { lists_of }
+import ./helpers { lists_of, nearly_broke, random_early_paper, random_window }
 import ./office { Move }
 
 test "the board shows lines, papers and relatives" {
@@ -72,20 +72,6 @@ test "a relative's status warns of a paper that won't last" {
   for _ in 0..5 { office.admit_stranger(:photos) }
   office.play(:send(:kid, :id))
   expect status(office, :kid) == "holds #7 at Photos: called Mon 16:00, BUT with an expired photo"
-}
-
-// Monday at 15:00, with $2 left, and Gran and Kid free.
-fn nearly_broke() -> Office {
-  var office = Office()
-  while office.household(:you).money > 2 {
-    for (who, paper) in [(Relative.gran, Paper.photo), (:uncle, :address), (:kid, :recipe)] {
-      if office.lines.find(who) is none { office.play(:send(who, paper)) }
-    }
-
-    office.pass_hour()
-  }
-
-  office
 }
 
 test "a relative's status warns of a fee that can't be paid" {
@@ -194,12 +180,10 @@ fn what_happens(take office: Office, relative: Relative) -> Text {
 test "if nobody moves, every forecast comes true" (seed: u32) {
   var office = Office(), rng = random.new(seed)
   for _ in 0..60 {
-    if rng.chance(0.4) {
-      office.admit_stranger(Window.all[rng.below(Window.all.size)])
-    }
+    if rng.chance(0.4) { office.admit_stranger(random_window(edit rng)) }
 
     for who in Family.you.relatives() {
-      paper = Paper.all[rng.below(1 + rng.below(Paper.all.size))]
+      paper = random_early_paper(edit rng)
       move: Move = if rng.chance(0.02) { :complain(who, paper.window) } else { :send(who, paper) }
       office.play(move) catch _ {}
     }

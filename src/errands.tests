@@ -1,35 +1,5 @@
-import random
-import ./commands
+import ./helpers { lists_of, nearly_broke }
 import ./office { News }
-
-// Lists as the player would type them on Monday at 9:00, each as in "gran photo id".
-pub fn lists_of(lines: [Str]) -> ErrandLists {
-  var lists = ErrandLists()
-  for line in lines {
-    :set_errands(who, requests) = commands.parse("errands {line}") else panic("that's not a list")
-    lists.assign(who, requests, 0)
-  }
-
-  lists
-}
-
-// This leans towards the early papers, so that much of a list can be done.
-fn random_purpose(edit rng: random.Rng) -> Purpose {
-  if rng.chance(0.1) { return :complain(Window.all[rng.below(Window.all.size)]) }
-  :apply(Paper.all[rng.below(1 + rng.below(Paper.all.size))])
-}
-
-pub fn random_requests(edit rng: random.Rng, now: Hour) -> List<Request> {
-  var requests = List<Request>()
-  for _ in 0..rng.below(1 + rng.below(max_errands + 1)) {
-    purpose = random_purpose(edit rng)
-    wait = rng.below(1 + rng.below(40))
-    at: HourOfWeek? = if rng.chance(0.2) { (now + wait) % 40 } else { none }
-    requests.push(Request { purpose, at })
-  }
-
-  requests
-}
 
 test "each free relative starts one errand, which leaves the list" {
   var lists = lists_of(["kid recipe", "uncle photo", "gran photo address"]), office = Office()
@@ -61,15 +31,7 @@ test "a relative can count on one who's considered earlier, and not on a later o
 }
 
 test "an errand waits if it would spend another relative's fee, unless it has a time" {
-  var office = Office()
-  while office.household(:you).money > 2 {
-    for (who, paper) in [(Relative.gran, Paper.photo), (:uncle, :address), (:kid, :recipe)] {
-      if office.lines.find(who) is none { office.play(:send(who, paper)) }
-    }
-
-    office.pass_hour()
-  }
-
+  var office = nearly_broke()
   office.play(:send(:kid, :recipe))
   var lists = lists_of(["gran photo"])
   expect lists.take_orders(office).is_empty()

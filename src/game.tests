@@ -1,3 +1,4 @@
+import ./helpers { random_paper }
 import ./household { Refusal }
 import ./office { Event }
 import ./papers { Paper, needs }
@@ -148,7 +149,7 @@ test "the rules hold through every kind of refusal" {
       expect game.office.now < 200
       for move in rival.planned_moves(game.office, :you) { game.play(move) }
       for who in Family.you.relatives() {
-        paper = Paper.all[rng.below(Paper.all.size)]
+        paper = random_paper(edit rng)
         move: Move = if rng.chance(0.05) { :complain(who, paper.window) } else { :send(who, paper) }
         game.play(move) catch _ {}
       }

@@ -1,5 +1,5 @@
+import ./helpers { Crowd, after_hints, crowded_office }
 import ./office { News }
-import ./positions
 import ./rival { planned_moves }
 
 // Carries out a plan without ever revising it, and returns when the stand opened. By then every
@@ -27,18 +27,7 @@ fn follow(take office: Office, family: Family, plan: Plan) -> Hour? {
   office.household(family).folder.stamps[Int(Paper.permit)]
 }
 
-type Crowd = Int where 0 <= it <= 6
 type StartingHour = Int where 0 <= it < 16
-
-fn crowded_office(start: StartingHour, crowds: [Crowd; 5]) -> Office {
-  var office = Office()
-  for _ in 0..start { office.pass_hour() }
-  for at, crowd in crowds {
-    for _ in 0..crowd { office.admit_stranger(Window.all[at]) }
-  }
-
-  office
-}
 
 test "if nobody else turns up, a plan comes true to the hour" (
   start: StartingHour,
@@ -123,7 +112,7 @@ fn fees(plan: Plan) -> Int { plan.steps.sum(step => step.paper.fee) }
 
 // The two seldom conflict. This is the only such position in 1,200 games.
 test "a family would rather open sooner than pay less" {
-  office = positions.after_hints(782, 10)
+  office = after_hints(782, 10)
   outlook = survey(office, :crabb, has_moved: false)
   others = paper_sequences.filter_map(order => outlook.plan_for(order))
   plan = make_plan(office, :crabb)

@@ -1,13 +1,11 @@
 import random
-import ./positions
+import ./helpers { Crowd, after_hints, crowded_office, random_window }
 import ./windows { Window }
 
 test "a rival's complaint always sets the player back" (seed: u8) {
   var rng = random.new(seed), office = Office()
   while office.winner() is none and office.now < 24 {
-    if rng.chance(0.5) {
-      office.admit_stranger(Window.all[rng.below(Window.all.size)])
-    }
+    if rng.chance(0.5) { office.admit_stranger(random_window(edit rng)) }
 
     for family in Family.all {
       for move in planned_moves(office, family) { office.play(move) }
@@ -86,12 +84,8 @@ fn best_gain(office: Office, family: Family) -> Int {
 
 // The office after a rival and the player have each followed their plans for some hours, behind
 // so many strangers at each window.
-fn race(family: Family, crowds: [Int; 5], hours: Int) -> Office {
-  var office = Office()
-  for at, crowd in crowds {
-    for _ in 0..crowd { office.admit_stranger(Window.all[at]) }
-  }
-
+fn race(family: Family, crowds: [Crowd; 5], hours: Int) -> Office {
+  var office = crowded_office(0, crowds)
   loop {
     for racer in [family, Family.you] {
       for move in planned_moves(office, racer) { office.play(move) }
@@ -104,7 +98,7 @@ fn race(family: Family, crowds: [Int; 5], hours: Int) -> Office {
 
 test "the Crabbs complain about a player who's up to 3 hours behind, and the Pruitts up to 0" {
   (family, limit) = each((Family.crabb, 3), (Family.pruitt, 0))
-  (crowds, hours, lag) = each(
+  (crowds, hours, lag): ([Crowd; 5], Int, Int) = each(
     ([0, 0, 0, 1, 1], 0, 0),
     ([0, 1, 1, 0, 0], 0, 1),
     ([0, 0, 0, 1, 1], 4, 3),
@@ -117,7 +111,7 @@ test "the Crabbs complain about a player who's up to 3 hours behind, and the Pru
 }
 
 test "a rival makes the complaint that gains it most, and none that costs it as much as you" {
-  crowds = each([0, 0, 0, 0, 0], [0, 1, 2, 2, 2], [2, 0, 1, 1, 1], [2, 0, 2, 2, 1])
+  crowds: [Crowd; 5] = each([0, 0, 0, 0, 0], [0, 1, 2, 2, 2], [2, 0, 1, 1, 1], [2, 0, 2, 2, 1])
   var office = race(:crabb, crowds, each(0..10))
   lag = players_lag(office, :crabb)
   gain = if lag <= 3 { max(best_gain(office, :crabb), 0) } else { 0 }
@@ -127,7 +121,7 @@ test "a rival makes the complaint that gains it most, and none that costs it as 
 }
 
 test "a rival doesn't make a complaint that only helps itself" {
-  office = positions.after_hints(592, 12)
+  office = after_hints(592, 12)
   move: Move = :complain(:hal, :health)
   var after = copy office
   after.play(move)

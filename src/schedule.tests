@@ -1,8 +1,7 @@
 import random
 import ./advice
-import ./errands { lists_of, random_requests }
+import ./helpers { lists_of, random_own_relative, random_relative, random_requests, random_window }
 import ./office { Move, News }
-import ./windows { Window }
 
 fn printed(office: Office, lines: [Str]) -> Text {
   advice.players_schedule(look_ahead(office, lists_of(lines)))
@@ -157,9 +156,9 @@ fn expect_to_come_true(office: Office, lists: ErrandLists) {
 test "if nobody else moves, the schedule comes true to the hour" (seed: u32) {
   var office = Office(), lists = ErrandLists(), rng = random.new(seed)
   for _ in 0..20 {
-    window = Window.all[rng.below(Window.all.size)]
+    window = random_window(edit rng)
     if rng.chance(0.4) { office.admit_stranger(window) }
-    anybody = Relative.all[rng.below(Relative.all.size)]
+    anybody = random_relative(edit rng)
     move: Move = if rng.chance(0.1) {
       :complain(anybody, window)
     } else {
@@ -170,7 +169,7 @@ test "if nobody else moves, the schedule comes true to the hour" (seed: u32) {
       office.play(move) catch _ {}
     }
 
-    who = Family.you.relatives()[rng.below(3)]
+    who = random_own_relative(edit rng)
     lists.assign(who, random_requests(edit rng, office.now), office.now)
     expect_to_come_true(office, lists)
     for order in lists.take_orders(office) { office.play(order) }

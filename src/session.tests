@@ -1,5 +1,8 @@
 import random
-import ./errands { Errand, random_requests }
+import ./errands { Errand }
+import ./helpers {
+  obey_hint, random_early_paper, random_own_relative, random_requests, random_window, session_after,
+}
 import ./office { Office }
 import ./papers { Paper }
 import ./people { rivals }
@@ -28,11 +31,7 @@ test "look, plans, hint and help only answer, and change nothing" {
 
 test "plans doesn't show a rival taking a number in an hour when it has had its turn" {
   var session = Session(76)
-  while session.game.office.now < 16 {
-    for command in session.respond("hint").trim_prefix("Gran suggests: ").split(',') {
-      _ = session.respond(command)
-    }
-  }
+  while session.game.office.now < 16 { _ = obey_hint(edit session) }
 
   // Both rivals moved before the player in this hour.
   rows = session.respond("plans").lines().map(line => line.words().list().join(" "))
@@ -145,11 +144,7 @@ fn play_by_hints(seed: u64) -> Text {
   var session = Session(seed), answer = ""
   while not session.is_over {
     expect session.game.office.now < 80
-    hint = session.respond("hint")
-    for command in hint.trim_prefix("Gran suggests: ").split(',') {
-      answer = session.respond(command)
-      expect not answer.contains("BUT") or command.trim() == "wait"
-    }
+    answer = obey_hint(edit session)
   }
 
   answer
@@ -218,12 +213,6 @@ test "hint and plans don't see the lists" {
   var session = Session(3), bare = Session(3)
   _ = session.respond("errands gran address sidewalk")
   for line in ["hint", "plans"] { expect session.respond(line) == bare.respond(line) }
-}
-
-fn session_after(seed: u64, lines: [Str]) -> Session {
-  var session = Session(seed)
-  for line in lines { _ = session.respond(line) }
-  session
 }
 
 test "adding to a list doesn't put an overdue errand off for a week" {
@@ -344,7 +333,7 @@ fn Typist.play_hour(edit self) {
 
 // Gives a relative a new list, and returns who that was.
 fn Session.assign_at_random(edit self, edit rng: random.Rng) -> Relative {
-  who = Family.you.relatives()[rng.below(3)]
+  who = random_own_relative(edit rng)
   _ = @obey(:set_errands(who, random_requests(edit rng, @game.office.now)))
   who
 }
@@ -414,12 +403,12 @@ test "with lists, a long wait stops just when the player is needed" (seed: u32) 
 
 // An order of any kind, which the office may refuse.
 fn random_order(edit rng: random.Rng, now: Hour) -> Text {
-  who = Family.you.relatives()[rng.below(3)].name
+  who = random_own_relative(edit rng).name
   match rng.below(5) {
-    0 => "{who} {Paper.all[rng.below(1 + rng.below(Paper.all.size))].name}"
+    0 => "{who} {random_early_paper(edit rng).name}"
     1 => "leave {who}"
     2 => "complain {who}"
-    3 => "complain {who} {Window.all[rng.below(Window.all.size)].name}"
+    3 => "complain {who} {random_window(edit rng).name}"
     else => {
       list = random_requests(edit rng, now)
         .map(request => Errand { purpose: request.purpose, at: request.at }.text())
