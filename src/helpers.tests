@@ -3,7 +3,7 @@
 import random
 import ./clock { Hour, HourOfWeek }
 import ./commands
-import ./errands { ErrandLists, Purpose, Request, max_errands }
+import ./errands { Errand, ErrandLists, Purpose, Request, max_errands }
 import ./game { Game }
 import ./office { Office }
 import ./papers { Paper }
@@ -83,6 +83,14 @@ pub fn obey_hint(edit session: Session) -> Text {
   answer
 }
 
+// The lines of the schedule that say that this relative is stuck.
+pub fn stuck_lines(take session: Session, who: Relative) -> List<Text> {
+  session.respond("schedule")
+    .lines()
+    .filter(line => line.starts_with("{who.title} is STUCK"))
+    .map(line => "{line}")
+}
+
 // Random draws
 
 pub fn random_window(edit rng: random.Rng) -> Window { Window.all[rng.below(Window.all.size)] }
@@ -118,4 +126,19 @@ pub fn random_requests(edit rng: random.Rng, now: Hour) -> List<Request> {
   }
 
   requests
+}
+
+// The line that gives a relative a new list, which may be empty.
+pub fn random_list_command(edit rng: random.Rng, who: Relative, now: Hour) -> Text {
+  list = random_requests(edit rng, now)
+    .map(request => Errand { purpose: request.purpose, at: request.at }.text())
+  "errands {who.name} {if list.is_empty() { "none" } else { list.join(" ") }}"
+}
+
+// Types a new list for one of the player's relatives, and returns who that was.
+pub fn give_random_list(edit session: Session, edit rng: random.Rng) -> Relative {
+  who = random_own_relative(edit rng)
+  answer = session.respond(random_list_command(edit rng, who, session.game.office.now))
+  expect answer.starts_with("{who.title}'s errands: ")
+  who
 }

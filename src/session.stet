@@ -57,8 +57,8 @@ const help = """
   """
 
 pub type Session {
-  game: Game,
-  lists: ErrandLists = ErrandLists(),
+  pub readonly game: Game,
+  pub readonly lists: ErrandLists = ErrandLists(),
   pub readonly is_over: Bool = false,
 }
   // The game stops as soon as somebody opens for business.
