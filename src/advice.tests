@@ -1,6 +1,7 @@
 import random
-import ./helpers { after_hints, random_paper, random_relative }
+import ./helpers { after_hints, obey_hint, random_paper, random_relative }
 import ./lines { Ticket }
+import ./session { Session }
 
 test "a hint doesn't give up a place just to get it back" {
   var office = after_hints(353, 9)
@@ -89,4 +90,35 @@ test "only the needed orders are kept, however many relatives leave and rejoin" 
   rng.shuffle(edit leaving)
   planned = leaving + joining
   expect_just_the_needed_orders(office, planned, without_round_trips(office, planned))
+}
+
+// Types in whatever the hints say, and returns the last answer.
+fn play_by_hints(seed: u64) -> Text {
+  var session = Session(seed), answer = ""
+  while not session.is_over {
+    expect session.game.office.now < 80
+    answer = obey_hint(edit session)
+  }
+
+  answer
+}
+
+test "following the hints wins some games, and loses some to each rival" {
+  set_time_limit(120s)
+  var endings = List<Text>()
+  for seed in 0..20 { endings.push(play_by_hints(u64(seed))) }
+  for family in Family.all {
+    won = endings.filter(ending => ending.contains("The {family.surname}s open their stand"))
+    expect not won.is_empty()
+    expect won.all(ending => ending.ends_with("You win!") == (family == :you))
+  }
+}
+
+test "plans doesn't show a rival taking a number in an hour when it has had its turn" {
+  var session = Session(76)
+  while session.game.office.now < 16 { _ = obey_hint(edit session) }
+
+  // Both rivals moved before the player in this hour.
+  rows = session.respond("plans").lines().map(line => line.words().list().join(" "))
+  expect not Paper.all.any(paper => rows.any(row => row.contains("{paper.name} Wed 9:00")))
 }

@@ -1,5 +1,59 @@
-import ./helpers { lists_of, nearly_broke }
-import ./office { News }
+import random
+import ./board
+import ./helpers { give_random_list, lists_of, nearly_broke, session_after }
+import ./session { Session }
+
+// Typing a list
+
+test "a list is replaced, repeated and emptied, and shown on the board" {
+  var session = Session(3)
+  expect session.respond("errands gran") == "GRAN's errands: none."
+  expect session.respond("errands gran sign") == "GRAN's errands: sign.\nGRAN is STUCK at sign."
+  answer = "GRAN's errands: photo, photo at Tue 10:00, address."
+  expect session.respond("ERRANDS Gran photo photo at tue 10 address") == answer
+  expect session.respond("errands gran") == answer
+  expect session.respond("look").ends_with("""
+    .
+      GRAN  is free
+            then photo, photo at Tue 10:00, address
+      UNCLE is free
+      KID   is free
+    """)
+
+  expect session.respond("errands gran none") == "GRAN's errands: none."
+  expect session.respond("look") == board.draw(Session(3).game.office, ErrandLists())
+}
+
+test "an errand's time is the next such hour, counting this one" {
+  var session = Session(3)
+  _ = session.respond("wait 2")
+  expect session.respond("errands uncle recipe at mon 10:00 photo at mon 11")
+    == "UNCLE's errands: recipe at Mon 10:00 wk2, photo at Mon 11:00."
+}
+
+test "adding to a list doesn't put an overdue errand off for a week" {
+  var session =
+    session_after(3, ["gran address", "errands gran photo at mon 10 id", "wait", "wait"])
+  expect session.respond("errands gran photo at mon 10 id tax")
+    == "GRAN's errands: photo at Mon 10:00, id, tax."
+}
+
+test "refused lines and typed orders leave a list alone" {
+  var session = Session(3)
+  _ = session.respond("errands gran photo id")
+  for line in ["errands gran tax visa", "errands gran tax at tue", "gran photo", "leave gran"] {
+    _ = session.respond(line)
+    expect session.respond("errands gran") == "GRAN's errands: photo, id."
+  }
+}
+
+test "hint and plans don't see the lists" {
+  var session = Session(3), bare = Session(3)
+  _ = session.respond("errands gran address sidewalk")
+  for line in ["hint", "plans"] { expect session.respond(line) == bare.respond(line) }
+}
+
+// When an errand starts. complaints.tests has the errands that are complaints.
 
 test "each free relative starts one errand, which leaves the list" {
   var lists = lists_of(["kid recipe", "uncle photo", "gran photo address"]), office = Office()
@@ -51,58 +105,69 @@ test "an errand that would be refused waits, even if another forecast already sa
   expect lists.take_orders(office).is_empty()
 }
 
-test "a complaint starts straight away, or once its time has come" {
-  (errand, due) = each(("complain zoning", 0), ("complain zoning at mon 11", 2))
-  var lists = lists_of(["kid {errand} photo"]), office = Office()
-  hour = each(0..4)
-  for _ in 0..hour { office.pass_hour() }
-  expect lists.take_orders(office) == if hour >= due { [Move.complain(:kid, :zoning)] } else { [] }
-  expect (lists == lists_of(["kid photo"])) == (hour >= due)
+// Lists in a game
+
+test "an errand is in the news, and is gone for good even if it's refused or given up" {
+  var session = Session(3)
+  _ = session.respond("errands gran sidewalk at mon 9")
+  _ = session.respond("errands kid id at mon 9 photo")
+  news = session.respond("wait").lines()
+  expect news[0] == "Mon 9:00   GRAN takes a number at Zoning, for sidewalk."
+  expect news[1] == "Mon 9:00   KID takes a number at Photos, for id."
+  expect news.has("Mon 10:00  KID is free again.")
+  expect session.respond("errands kid") == "KID's errands: photo."
+  _ = session.respond("leave gran")
+  expect session.respond("errands gran") == "GRAN's errands: none."
 }
 
-test "a complaint is never added to a number that's already held" {
-  errand = each("kid complain records", "kid complain records at mon 9")
-  var lists = lists_of([errand]), office = Office()
-  office.play(:send(:kid, :address))
-  expect lists.take_orders(office).is_empty()
-  expect lists == lists_of([errand])
+// A player who keeps lists on paper, and types in each errand. They go by what the board says.
+type Typist { session: Session, lists: Map<Relative, List<Errand>> = Map() }
+
+fn warned(session: Session) -> List<Relative> {
+  Family.you.relatives().filter(who => board.status(session.game.office, who).contains("BUT"))
 }
 
-test "of two complaints that are due together, the first relative's gets the day's form" {
-  var lists = lists_of(["gran complain zoning", "uncle complain health at mon 9", "kid photo"])
-  expect lists.take_orders(Office()) == [:complain(:gran, :zoning), :send(:kid, :photo)]
-  expect lists == lists_of(["uncle complain health at mon 9"])
-}
+fn Typist.play_hour(edit self) {
+  for who in Family.you.relatives() {
+    errand = @lists.get(who)?.first() else continue
+    if board.status(@session.game.office, who) != "is free" { continue }
+    var trial = copy @session
+    answer = trial.respond(match errand.purpose {
+      :apply(paper) => "{who.name} {paper.name}"
+      :complain(window) => "complain {who.name} {window.name}"
+    })
 
-test "a day's second complaint waits for the morning, and a game's third for ever" {
-  var lists = lists_of([each("kid complain photos photo", "kid complain photos at mon 9 photo")])
-  var office = Office(), orders = List<(Int, Move)>()
-  typed_days = each(1, 2)
-  for hour in 0..24 {
-    if hour % 8 == 0 and hour / 8 < typed_days { office.play(:complain(:gran, :permits)) }
-    for order in lists.take_orders(office) { orders.push((hour, order)) }
-    office.pass_hour()
+    // A complaint that's refused is tried again in the next hour.
+    is_complaint = errand.purpose is :complain(_)
+    if is_complaint and not answer.starts_with("{who.title} holds #") { continue }
+    is_due = if errand.at is some(hour) {
+      hour <= @session.game.office.now
+    } else {
+      is_complaint or warned(trial).all(other => warned(@session).has(other))
+    }
+
+    if is_due {
+      @session = trial
+      _ = @lists.get_or_insert(who, []).remove(0)
+    }
   }
 
-  expect orders.first() == if typed_days == 1 { (8, Move.complain(:kid, :photos)) } else { none }
+  _ = @session.respond("wait")
 }
 
-test "a listed complaint holds up its line for an ordinary visit plus 2 hours, and is free" {
-  var lists = ErrandLists(), office = Office()
-  window = each(Window.all)
-  for _ in 0..each(0..8) { office.pass_hour() }
-  lists.assign(:kid, [Request { purpose: :complain(window), at: none }], office.now)
-  for order in lists.take_orders(office) { office.play(order) }
-  office.admit_stranger(window)
+test "a game with lists goes exactly as if their orders had been typed" (seed: u32) {
+  set_time_limit(120s)
+  var session = Session(seed), typist = Typist { session: Session(seed) }, rng = random.new(seed)
+  while not session.is_over {
+    who = give_random_list(edit session, edit rng)
+    typist.lists[who] = copy session.lists.of(who)
+    order = ["leave gran", "complain uncle", "kid sign", "gran address", "schedule"][rng.below(5)]
+    _ = session.respond(order)
+    _ = typist.session.respond(order)
 
-  var worked = 0
-  while office.lines.find(:kid) is not none {
-    expect office.lines.at(window) is [_, behind] and behind.visit is none
-    if not window.is_at_lunch(office.now) { worked += 1 }
-    office.pass_hour()
+    _ = session.respond("wait {1 + rng.below(6)}")
+    while typist.session.game.office.now < session.game.office.now { typist.play_hour() }
+    expect session.game.office == typist.session.game.office
+    for relative, list in typist.lists { expect session.lists.of(relative) == list }
   }
-
-  expect worked == window.pace + 2
-  expect office.take_news().has(News { hour: office.now, event: :dismissed(:kid, window) })
-  expect office.household(:you).money == 22 + 5 * clock.day(office.now)
 }
