@@ -1,60 +1,16 @@
 // The conversation with the player: a line comes in, and text goes out.
 import ./advice
 import ./board
-import ./clock { Hour, date }
+import ./clock { Hour }
 import ./commands { BadCommand, Command }
-import ./errands { ErrandLists, max_errands }
+import ./errands { ErrandLists }
 import ./game { Game }
-import ./household { daily_allowance }
-import ./lines { complaint_hours }
 import ./narration
 import ./office { Event, IllegalMove, Move, mover }
 import ./people { Family, Relative }
 import ./schedule { Schedule, look_ahead }
+import ./texts
 import ./windows { Window }
-
-const welcome = """
-  PLEASE TAKE A NUMBER
-
-  You are the Lemmons. You, the Crabbs and the Pruitts all want the same corner
-  for a lemonade stand, and the first family to get the permit has it. The
-  permit takes other papers, which take other papers, and all of them expire.
-
-  Type "gran address" to put Gran in line, and Enter alone to let an hour pass.
-  There's also "help", and "hint".
-  """
-
-const help = """
-  Give as many orders as you like, and then wait. WHO is gran, uncle or kid.
-    WHO PAPER            take a number for that paper, as in "gran address". One
-                         who's already in that line just asks for the new paper
-    leave WHO            give up a place in line
-    complain WHO         make that visit {complaint_hours}h longer, to hold up whoever is behind
-    complain WHO WINDOW  take a number just to complain
-    errands WHO LIST     replace that relative's list of up to {max_errands} errands, as in
-                         "errands gran photo id at tue 10 tax". An errand is a
-                         paper, or "complain WINDOW", with or without a time
-    errands WHO          repeat the list, or with "none" after it, empty it
-    wait, or just Enter  let an hour pass
-    wait N               let N hours pass, or fewer if there's news for you
-    schedule             see what your numbers and lists will do if nobody else
-                         moves, and who's STUCK at an errand that never starts
-    plans                peek at the rivals' schedules
-    hint                 ask what a rival would do in your place
-    look, help, quit
-
-  You can take a number with no papers at all. But when it's called, you need
-  the fee and a valid copy of everything under NEEDS. You keep what you show.
-  A rival who leaves a line can get you called early, and refused if your papers
-  aren't ready.
-  As your turn ends, a relative who's in no line starts their next errand: when
-  its time has come, or if it has none, once that adds no BUT to your forecasts.
-  A complaint uses up a form, and you may make only one a day. One on a list
-  takes a number of its own, at its time or straight away. If you've complained
-  today it waits for the morning, and with no form left it's STUCK.
-  The office is open 9:00 to 17:00. Overnight, lines stay and papers don't age,
-  and each morning brings ${daily_allowance}. The families take turns to move first in an hour.
-  """
 
 pub type Session {
   pub readonly game: Game,
@@ -66,7 +22,7 @@ pub type Session {
 
 pub fn Session.new(seed: u64) -> Session { Session { game: Game(seed) } }
 
-pub fn Session.greeting(self) -> Text { "{welcome}\n\n{@draw_board()}" }
+pub fn Session.greeting(self) -> Text { "{texts.welcome}\n\n{@draw_board()}" }
 
 pub fn Session.respond(edit self, line: Str) -> Text {
   proved require not @is_over
@@ -127,10 +83,10 @@ fn Session.obey(edit self, command: Command) -> Text {
     :schedule => advice.players_schedule(look_ahead(@game.office, @lists))
     :plans => advice.rival_plans(@game.office, @game.rivals_who_have_moved())
     :hint => advice.hint(@game.office)
-    :help => help
+    :help => texts.help
     :quit => {
       @is_over = true
-      "You go home and drink the lemonade yourselves."
+      texts.farewell
     }
   }
 }
@@ -177,7 +133,7 @@ fn Session.wait(edit self, hours: Int) -> Text {
     reports.append(news.filter_map(item => narration.report(item)))
     if @game.office.winner() is some(family) {
       @is_over = true
-      return "{reports.join("\n")}\n\n{@ending(family)}"
+      return "{reports.join("\n")}\n\n{texts.ending(family, @game.office.now)}"
     }
 
     earlier = replace(edit ahead, look_ahead(@game.office, @lists))
@@ -212,16 +168,4 @@ fn is_for_player(event: Event, lists: ErrandLists, ahead: Schedule) -> Bool {
     :joined(_, _, _) | :changed_paper(_, _) | :left(_, _) => false
     :paid(_, _) | :turned_away(_, _, _) | :morning => false
   }
-}
-
-fn Session.ending(self, winner: Family) -> Text {
-  verdict = if winner == :you { "You win!" } else { "You lose. A cup is 50 cents." }
-  """
-       /\\/\\/\\/\\/\\/\\/\\/\\/\\/\\/\\/\\
-      |{"  {winner.surname.upper_ascii()} LEMONADE".pad_end(24)}|
-      |  OPEN FOR BUSINESS     |
-      |    \\_/  \\_/  \\_/  (_)> |
-      |========================|
-    The {winner.surname}s open their stand on {date(@game.office.now)}. {verdict}
-    """
 }

@@ -16,7 +16,7 @@ test "look, plans, hint and help only answer, and change nothing" {
   expect session.respond("look") == board.draw(office, ErrandLists())
   expect session.respond("plans") == advice.rival_plans(office, [])
   expect session.respond("hint") == advice.hint(office)
-  expect session.respond("help") == help
+  expect session.respond("help") == texts.help
   expect session.game.office == office and not session.is_over
 }
 
