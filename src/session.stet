@@ -1,15 +1,15 @@
 // The conversation with the player: a line comes in, and text goes out.
 import ./advice
 import ./board
-import ./clock { Hour }
 import ./commands { BadCommand, Command }
 import ./errands { ErrandLists }
 import ./game { Game }
 import ./narration
-import ./office { Event, IllegalMove, Move, mover }
-import ./people { Family, Relative }
-import ./schedule { Schedule, look_ahead }
+import ./office { IllegalMove, Move, mover }
+import ./people { Relative }
+import ./schedule { look_ahead }
 import ./texts
+import ./waiting
 import ./windows { Window }
 
 pub type Session {
@@ -137,35 +137,11 @@ fn Session.wait(edit self, hours: Int) -> Text {
     }
 
     earlier = replace(edit ahead, look_ahead(@game.office, @lists))
-    warnings = newly_stuck(earlier, ahead, @game.office.now)
+    warnings = waiting.newly_stuck(earlier, ahead, @game.office.now)
     reports.extend(warnings)
-    if not warnings.is_empty() or news.any(item => is_for_player(item.event, @lists, ahead)) {
-      break
-    }
+    if waiting.should_stop(news, warnings, @lists, ahead) { break }
   }
 
   reports.push("\n{@draw_board()}")
   reports.join("\n")
-}
-
-// A line of news for each relative who's stuck, and wasn't in the earlier schedule.
-fn newly_stuck(earlier: Schedule, ahead: Schedule, now: Hour) -> List<Text> {
-  Family.you.relatives()
-    .filter(who => earlier.stuck_at(who) is none)
-    .filter_map(
-      who => narration.dated(now, narration.stuck(who, (try ahead.stuck_at(who)).purpose))
-    )
-}
-
-// Whether the player might want to change their orders on hearing this.
-fn is_for_player(event: Event, lists: ErrandLists, ahead: Schedule) -> Bool {
-  match event {
-    :stamped(who, _) =>
-      who.family == :you and (lists.of(who).is_empty() or ahead.stuck_at(who) is not none)
-    :dismissed(who, _) => who.family == :you
-    :expired(family, _) => family == :you
-    :complained(who, _) => who.family != :you
-    :joined(_, _, _) | :changed_paper(_, _) | :left(_, _) => false
-    :paid(_, _) | :turned_away(_, _, _) | :morning => false
-  }
 }

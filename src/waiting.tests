@@ -1,9 +1,8 @@
-// What stops a `wait N`, and what doesn't.
 import random
 import ./helpers { give_random_list, session_after, stuck_lines }
 import ./office { Office }
 import ./papers { Paper }
-import ./people { Family, rivals }
+import ./people { rivals }
 import ./session { Session }
 
 test "a long wait stops at news for the player" {
