@@ -98,6 +98,7 @@ fn command(move: Move) -> Text {
     :send(who, paper) => "{who.name} {paper.name}"
     :leave(who) => "leave {who.name}"
     :complain(who, window) => "complain {who.name} {window.name}"
+    :add_complaint(who) => "complain {who.name}"
   }
 }
 

@@ -1,5 +1,5 @@
 import random
-import ./helpers { lists_of, nearly_broke, random_early_paper, random_window }
+import ./helpers { complaint_at, lists_of, nearly_broke, random_early_paper, random_window }
 import ./office { Move }
 
 test "the board shows lines, papers and relatives" {
@@ -9,7 +9,7 @@ test "the board shows lines, papers and relatives" {
   office.play(:send(:uncle, :address))
   office.admit_stranger(:records)
   office.play(:send(:ada, :address))
-  office.play(:complain(:ada, :records))
+  office.play(:add_complaint(:ada))
   office.pass_hour()
   office.pass_hour()
   office.play(:send(:kid, :tax))
@@ -90,7 +90,7 @@ test "a relative's status warns of a fee that can't be paid" {
 test "a long line wraps" {
   var office = Office()
   for relative in Relative.all { office.play(:send(relative, :sidewalk)) }
-  office.play(:complain(:viv, :zoning))
+  office.play(:add_complaint(:viv))
   expect draw(office, ErrandLists()).lines().all(line => line.size <= width)
   expect Relative.all.all(
     relative => draw(office, ErrandLists()).contains("{relative.title}: sidewalk")
@@ -113,7 +113,7 @@ test "a paper shows as valid in its last hour, and not in the next" {
 test "a relative's status doesn't count on a paper that was refused" {
   var office = Office()
   office.play(:send(:gran, :id))
-  office.play(:complain(:gran, :photos))
+  office.play(:add_complaint(:gran))
   office.pass_hour()
   expect status(office, :gran) == "is at the Photos window: free Mon 12:00"
 
@@ -184,7 +184,12 @@ test "if nobody moves, every forecast comes true" (seed: u32) {
 
     for who in Family.you.relatives() {
       paper = random_early_paper(edit rng)
-      move: Move = if rng.chance(0.02) { :complain(who, paper.window) } else { :send(who, paper) }
+      move: Move = if rng.chance(0.02) {
+        complaint_at(office, who, paper.window)
+      } else {
+        :send(who, paper)
+      }
+
       office.play(move) catch _ {}
     }
 

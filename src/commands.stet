@@ -10,7 +10,8 @@ pub type Hours = Int where it >= 1
 pub type Command =
   | send(Relative, Paper)
   | leave(Relative)
-  | complain(Relative, Window?)
+  | complain(Relative, Window)
+  | add_complaint(Relative)
   | set_errands(Relative, List<Request>)
   | show_errands(Relative)
   | wait(Hours)
@@ -33,8 +34,9 @@ pub table BadCommand | message: Str {
 
 pub fn parse(line: Str) -> Command {
   // The player can only give orders to their own family.
-  claim if succeeds and result is :send(relative, _) | :leave(relative) | :complain(relative, _) {
-    relative.family == :you
+  claim if succeeds
+      and result is :send(who, _) | :leave(who) | :complain(who, _) | :add_complaint(who) {
+    who.family == :you
   }
 
   lowered = line.lower_ascii()
@@ -50,7 +52,7 @@ pub fn parse(line: Str) -> Command {
     ["quit"] => :quit
     ["send", who, paper] => :send(parse_relative(who), parse_paper(paper))
     ["leave", who] => :leave(parse_relative(who))
-    ["complain", who] => :complain(parse_relative(who), none)
+    ["complain", who] => :add_complaint(parse_relative(who))
     ["complain", who, window] => :complain(parse_relative(who), parse_window(window))
     ["errands", who] => :show_errands(parse_relative(who))
     ["errands", who, "none"] => :set_errands(parse_relative(who), [])
@@ -114,7 +116,7 @@ expect parse("wait 3") == :wait(3)
 expect parse("  Send GRAN\tphoto ") == :send(:gran, :photo)
 expect parse("kid id") == :send(:kid, :id)
 expect parse("leave uncle") == :leave(:uncle)
-expect parse("complain kid") == :complain(:kid, none)
+expect parse("complain kid") == :add_complaint(:kid)
 expect parse("complain kid zoning") == :complain(:kid, :zoning)
 expect parse("leave bea") fails :unknown_relative
 expect parse("bea photo") fails :unknown_relative

@@ -112,7 +112,7 @@ spec fn purpose_of(order: Move) -> Purpose? {
   match order {
     :send(_, paper) => :apply(paper)
     :complain(_, window) => :complain(window)
-    :leave(_) => none
+    :leave(_) | :add_complaint(_) => none
   }
 }
 

@@ -1,4 +1,4 @@
-import ./helpers { random_paper }
+import ./helpers { complaint_at, random_paper }
 import ./household { Refusal }
 import ./office { Event }
 import ./papers { Paper, needs }
@@ -116,6 +116,7 @@ test "whatever the player does, the rules hold and somebody opens" (
       :order(:send(who, paper)) => game.play(:send(players_own(who), paper)) catch _ {}
       :order(:leave(who)) => game.play(:leave(players_own(who))) catch _ {}
       :order(:complain(who, window)) => game.play(:complain(players_own(who), window)) catch _ {}
+      :order(:add_complaint(who)) => game.play(:add_complaint(players_own(who))) catch _ {}
       :follow_plan => for move in rival.planned_moves(game.office, :you) { game.play(move) }
       :wait => auditor.watch_hour(edit game)
     }
@@ -150,7 +151,12 @@ test "the rules hold through every kind of refusal" {
       for move in rival.planned_moves(game.office, :you) { game.play(move) }
       for who in Family.you.relatives() {
         paper = random_paper(edit rng)
-        move: Move = if rng.chance(0.05) { :complain(who, paper.window) } else { :send(who, paper) }
+        move: Move = if rng.chance(0.05) {
+          complaint_at(game.office, who, paper.window)
+        } else {
+          :send(who, paper)
+        }
+
         game.play(move) catch _ {}
       }
 
@@ -179,11 +185,11 @@ test "each family moves once an hour, and they take turns to go first" {
 }
 
 // The move that a piece of news reports, if it reports one.
-fn move_in(event: Event) -> Move? {
+fn move_in(office: Office, event: Event) -> Move? {
   match event {
     :joined(who, _, paper) | :changed_paper(who, paper) => :send(who, paper)
     :left(who, _) => :leave(who)
-    :complained(who, window) => :complain(who, window)
+    :complained(who, window) => complaint_at(office, who, window)
     else => none
   }
 }
@@ -194,7 +200,9 @@ fn settle(edit game: Game) -> Office {
   var settled = copy game.office
   game.end_turn()
   for news in game.take_news() {
-    if news.hour == settled.now and move_in(news.event) is some(move) { settled.play(move) }
+    if news.hour == settled.now and move_in(settled, news.event) is some(move) {
+      settled.play(move)
+    }
   }
 
   for family in rivals {

@@ -5,14 +5,14 @@ import ./clock { Hour, HourOfWeek }
 import ./commands
 import ./errands { Errand, ErrandLists, Purpose, Request, max_errands }
 import ./game { Game }
-import ./office { Office }
+import ./office { Move, Office }
 import ./papers { Paper }
 import ./people { Family, Relative }
 import ./rival { planned_moves }
 import ./session { Session }
 import ./windows { Window }
 
-// Positions
+// Positions, moves and lists
 
 pub type Crowd = Int where 0 <= it <= 6
 
@@ -49,6 +49,12 @@ pub fn after_hints(seed: u64, hour: Int) -> Office {
     if game.office.now == hour { return game.office }
     game.end_turn()
   }
+}
+
+// The move by which a relative complains at a window, whether or not they're in its line.
+pub fn complaint_at(office: Office, who: Relative, window: Window) -> Move {
+  is_in_line = office.lines.ticket_of(who)?.window == window
+  if is_in_line { :add_complaint(who) } else { :complain(who, window) }
 }
 
 // Lists as the player would type them on Monday at 9:00, each as in "gran photo id".

@@ -17,11 +17,13 @@ pub const complaint_forms = 2
 pub type Move =
   | send(Relative, Paper)  // Takes a number, or changes the paper on one for the same window.
   | leave(Relative)
-  | complain(Relative, Window)  // Takes a number, or adds to one for the same window.
+  | complain(Relative, Window)  // Takes a number just to complain.
+  | add_complaint(Relative)     // Adds a complaint to the number that's held.
 
 pub spec fn mover(move: Move) -> Relative {
   match move {
-    :send(relative, _) | :leave(relative) | :complain(relative, _) => relative
+    :send(relative, _) | :leave(relative) => relative
+    :complain(relative, _) | :add_complaint(relative) => relative
   }
 }
 
@@ -61,7 +63,9 @@ pub type Office {
   claim every family: Family {
     @complaints.count(complaint => complaint.family == family) <= complaint_forms
   }
-  claim every method except [play, complain] { @complaints == old @complaints }
+  claim every method except [play, complain, add_complaint, file_complaint] {
+    @complaints == old @complaints
+  }
 
 pub fn Office.new() -> Office { Office {} }
 
@@ -87,18 +91,6 @@ pub fn Office.forms_left(self, family: Family) -> Int {
 pub fn Office.bar_to_complaint(self, family: Family) -> IllegalMove? {
   if @forms_left(family) == 0 { return :out_of_forms }
   if @complaints.has(Complaint { family, day: clock.day(@now) }) { :complained_today } else { none }
-}
-
-// Whether a complaint would be allowed, and would go on a number that's already held.
-pub fn Office.can_add_complaint(self, relative: Relative, window: Window) -> Bool {
-  claim result
-    == (is_legal(self, :complain(relative, window)) and @lines.find(relative) is not none)
-
-  held = @lines.ticket_of(relative) else return false
-  held.window == window
-    and held.visit is none
-    and not held.has_complaint
-    and @bar_to_complaint(relative.family) is none
 }
 
 // What has happened since the last call.
@@ -155,8 +147,9 @@ spec fn is_legal(office: Office, move: Move) -> Bool {
   held?.visit is none and match move {
     :send(_, paper) => held is none or held?.window == paper.window
     :leave(_) => held is not none
-    :complain(relative, window) => has_form_for_today(office, relative.family)
-      and (held is none or (held?.window == window and held?.has_complaint == false))
+    :complain(relative, _) => has_form_for_today(office, relative.family) and held is none
+    :add_complaint(relative) =>
+      has_form_for_today(office, relative.family) and held?.has_complaint == false
   }
 }
 
@@ -168,6 +161,9 @@ spec fn is_made(lines: Lines, move: Move) -> Bool {
     :leave(relative) => every ticket in lines.tickets { ticket.holder != relative }
     :complain(relative, window) => any ticket in lines.tickets {
       ticket.holder == relative and ticket.window == window and ticket.has_complaint
+    }
+    :add_complaint(relative) => any ticket in lines.tickets {
+      ticket.holder == relative and ticket.has_complaint
     }
   }
 }
@@ -200,13 +196,13 @@ pub fn Office.play(edit self, move: Move) {
 
   // Every complaint takes a form, and no other move adds or drops one.
   claim @complaints
-    == if succeeds and move is :complain(relative, _) {
+    == if succeeds and move is :complain(relative, _) | :add_complaint(relative) {
       old @complaints + [Complaint { family: relative.family, day: clock.day(@now) }]
     } else {
       old @complaints
     }
 
-  claim move is :complain(_, _) or every ticket in @lines.tickets {
+  claim move is :complain(_, _) | :add_complaint(_) or every ticket in @lines.tickets {
     ticket.has_complaint
       == any held in before { held.number == ticket.number and held.has_complaint }
   }
@@ -222,10 +218,18 @@ pub fn Office.play(edit self, move: Move) {
   claim succeeds == is_legal(old self, move)
   claim if succeeds { is_made(@lines, move) }
 
+  // A relative is told that they're already in a line just when they could add a complaint there.
+  claim if move is :complain(relative, window) {
+    (fails :already_in_line(_, _))
+      == (is_legal(old self, :add_complaint(relative))
+        and any held in before { held.holder == relative and held.window == window })
+  }
+
   match move {
     :send(relative, paper) => @send(relative, paper)
     :leave(relative) => @leave(relative)
     :complain(relative, window) => @complain(relative, window)
+    :add_complaint(relative) => @add_complaint(relative)
   }
 }
 
@@ -248,17 +252,35 @@ fn Office.leave(edit self, relative: Relative) {
 }
 
 fn Office.complain(edit self, relative: Relative, window: Window) {
-  if @bar_to_complaint(relative.family) is some(bar) { fail bar }
-  if @waiting_at(relative, window) is some(at) {
-    if @lines.tickets[at].has_complaint { fail IllegalMove.already_complaining(relative) }
-    @lines.add_complaint(at)
-  } else {
-    @lines.join(window, relative, none)
-    @lines.add_complaint(@lines.tickets.size - 1)
-  }
+  @check_complaint(relative, window)
 
+  // This comes last since its message suggests adding a complaint, so that has to be legal.
+  if @lines.find(relative) is not none { fail IllegalMove.already_in_line(relative, window) }
+  @lines.join(window, relative, none)
+  @file_complaint(relative, @lines.tickets.size - 1)
+}
+
+fn Office.add_complaint(edit self, relative: Relative) {
+  at = @lines.find(relative) else fail IllegalMove.not_in_line(relative)
+  @check_complaint(relative, @lines.tickets[at].window)
+  @file_complaint(relative, at)
+}
+
+// Fails if a relative can't complain at this window, on either a new number or one that's held.
+fn Office.check_complaint(self, relative: Relative, window: Window) {
+  if @bar_to_complaint(relative.family) is some(bar) { fail bar }
+  if @waiting_at(relative, window) is some(at) and @lines.tickets[at].has_complaint {
+    fail IllegalMove.already_complaining(relative)
+  }
+}
+
+// Spends a form on the relative's ticket, whose position is `at`.
+fn Office.file_complaint(edit self, relative: Relative, at: Int) {
+  proved require has_form_for_today(self, relative.family)
+
+  @lines.add_complaint(at)
   @complaints.push(Complaint { family: relative.family, day: clock.day(@now) })
-  @announce(:complained(relative, window))
+  @announce(:complained(relative, @lines.tickets[at].window))
 }
 
 // Each free clerk calls a number, an hour goes by, and the visits that are due come to an end.

@@ -68,7 +68,7 @@ test "a complaint slows those behind it, and a family gets one a day, and two in
   var office = Office()
   office.play(:send(:bea, :photo))
   office.play(:send(:gran, :photo))
-  office.play(:complain(:bea, :photos))
+  office.play(:add_complaint(:bea))
   expect office.play(:complain(:otto, :zoning)) fails :complained_today
   expect office.run_until(8) == [
     (0, :paid(:bea, :photo)),
@@ -87,17 +87,21 @@ test "a complaint slows those behind it, and a family gets one a day, and two in
 test "illegal moves are refused" {
   var office = Office()
   expect office.play(:leave(:gran)) fails :not_in_line(:gran)
+  expect office.play(:add_complaint(:gran)) fails :not_in_line(:gran)
   office.play(:send(:gran, :address))
   expect office.play(:send(:gran, :photo)) fails :in_another_line(:gran, :records)
   expect office.play(:complain(:gran, :photos)) fails :in_another_line(:gran, :records)
+  expect office.play(:complain(:gran, :records)) fails :already_in_line(:gran, :records)
   office.pass_hour()
   expect office.play(:leave(:gran)) fails :at_the_window(:gran)
+  expect office.play(:add_complaint(:gran)) fails :at_the_window(:gran)
   expect office.play(:send(:gran, :id)) fails :at_the_window(:gran)
 
   for _ in 0..4 { office.admit_stranger(:zoning) }
   office.play(:complain(:kid, :zoning))
   _ = office.run_until(8)
   expect office.play(:complain(:kid, :zoning)) fails :already_complaining(:kid)
+  expect office.play(:add_complaint(:kid)) fails :already_complaining(:kid)
 }
 
 test "every family has its own complaint forms, on the same terms" {

@@ -62,7 +62,7 @@ test "a plan that's made during a visit comes true too" (start: StartingHour, cr
       if not is_next { continue }
 
       var slowed = copy office
-      slowed.play(:complain(relative, ticket.window))
+      slowed.play(:add_complaint(relative))
       slowed.pass_hour()
       plan = plan_after_departures(edit slowed, :crabb)
       expect follow(slowed, :crabb, plan) is not none
@@ -102,7 +102,7 @@ test "a family that has paid for its permit plans nothing more" {
 
   // A complaint makes the visit long enough for the family to get another turn.
   holder = office.lines.at(:permits).last()?.holder else panic("nobody is at Permits")
-  office.play(:complain(holder, :permits))
+  office.play(:add_complaint(holder))
   while office.lines.ticket_of(holder)?.visit is none { office.pass_hour() }
   expect office.lines.ticket_of(holder)?.visit?.is_approved == true
   expect make_plan(office, :crabb).steps == []

@@ -78,7 +78,7 @@ fn possible_complaints(office: Office, family: Family, players_plan: Plan) -> Li
     if office.lines.ticket_of(relative) is some(ticket)
         and not is_committed(ticket)
         and is_ahead_of_player(office, ticket) {
-      moves.push(:complain(relative, ticket.window))
+      moves.push(:add_complaint(relative))
     }
   }
 

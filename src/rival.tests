@@ -28,7 +28,7 @@ test "a rival who's ahead of the player in a line can add a complaint" {
   office.play(:send(:gran, :address))
   office.play(:send(:otto, :photo))
   office.play(:send(:zed, :recipe))
-  expect possible_complaints(office, :crabb, Plan {}) == [:complain(:bea, :records)]
+  expect possible_complaints(office, :crabb, Plan {}) == [:add_complaint(:bea)]
 }
 
 test "a spare relative gets to the player's last window first" {
@@ -122,7 +122,7 @@ test "a rival makes the complaint that gains it most, and none that costs it as 
 
 test "a rival doesn't make a complaint that only helps itself" {
   office = after_hints(592, 12)
-  move: Move = :complain(:hal, :health)
+  move: Move = :add_complaint(:hal)
   var after = copy office
   after.play(move)
   expect possible_complaints(office, :pruitt, make_plan(office, :you)).has(move)

@@ -1,6 +1,8 @@
 import random
 import ./advice
-import ./helpers { lists_of, random_own_relative, random_relative, random_requests, random_window }
+import ./helpers {
+  complaint_at, lists_of, random_own_relative, random_relative, random_requests, random_window,
+}
 import ./office { Move, News }
 
 fn printed(office: Office, lines: [Str]) -> Text {
@@ -53,7 +55,7 @@ test "a relative is stuck at a complaint that will have no form, and not at one 
 test "a rival who's going to be refused still gets a full visit, and any complaint" {
   var office = Office()
   office.play(:send(:bea, :sidewalk))
-  office.play(:complain(:bea, :zoning))
+  office.play(:add_complaint(:bea))
   office.play(:send(:gran, :sidewalk))
   expect look_ahead(office, ErrandLists()).applications.map(visit => visit.called) == [6]
 }
@@ -100,7 +102,7 @@ test "a permit that's already paid for opens the stand, though it has no row" {
   while not office.take_news().any(news => news.event == :paid(:gran, :permit)) {
     for order in lists.take_orders(office) {
       office.play(order)
-      if order == :send(:gran, :permit) { office.play(:complain(:gran, :permits)) }
+      if order == :send(:gran, :permit) { office.play(:add_complaint(:gran)) }
     }
 
     office.pass_hour()
@@ -160,7 +162,7 @@ test "if nobody else moves, the schedule comes true to the hour" (seed: u32) {
     if rng.chance(0.4) { office.admit_stranger(window) }
     anybody = random_relative(edit rng)
     move: Move = if rng.chance(0.1) {
-      :complain(anybody, window)
+      complaint_at(office, anybody, window)
     } else {
       :send(anybody, Paper.all[rng.below(3)])
     }

@@ -10,7 +10,6 @@ import ./people { Relative }
 import ./schedule { look_ahead }
 import ./texts
 import ./waiting
-import ./windows { Window }
 
 pub type Session {
   pub readonly game: Game,
@@ -43,7 +42,10 @@ pub fn Session.respond(edit self, line: Str) -> Text {
 
 fn Session.obey(edit self, command: Command) -> Text {
   proved require not @is_over
-  proved require if command is :send(who, _) | :leave(who) | :complain(who, _) {
+  proved require if command is :send(who, _)
+      | :leave(who)
+      | :complain(who, _)
+      | :add_complaint(who) {
     who.family == :you
   }
 
@@ -56,7 +58,7 @@ fn Session.obey(edit self, command: Command) -> Text {
   claim if fails and command is not :wait(_) { identical(self, old self) }
 
   // Only `complain WHO` adds a complaint to a number that's already held.
-  claim command is :complain(_, none) | :wait(_) or every held in (old @game).office.lines.tickets {
+  claim command is :add_complaint(_) | :wait(_) or every held in (old @game).office.lines.tickets {
     every ticket in @game.office.lines.tickets {
       if ticket.number == held.number { ticket.has_complaint == held.has_complaint }
     }
@@ -65,14 +67,8 @@ fn Session.obey(edit self, command: Command) -> Text {
   match command {
     :send(who, paper) => @order(who, :send(who, paper))
     :leave(who) => @order(who, :leave(who))
-    :complain(who, none) => @order(who, :complain(who, @window_of(who)))
-    :complain(who, some(window)) => {
-      if @game.office.can_add_complaint(who, window) {
-        fail IllegalMove.already_in_line(who, window)
-      }
-
-      @order(who, :complain(who, window))
-    }
+    :complain(who, window) => @order(who, :complain(who, window))
+    :add_complaint(who) => @order(who, :add_complaint(who))
     :set_errands(who, requests) => {
       @lists.assign(who, requests, @game.office.now)
       @confirm(@recite_errands(who))
@@ -96,10 +92,6 @@ fn Session.draw_board(self) -> Text { board.draw(@game.office, @lists) }
 fn Session.recite_errands(self, who: Relative) -> Text {
   names = @lists.of(who).map(errand => errand.text())
   "{who.title}'s errands: {if names.is_empty() { "none" } else { names.join(", ") }}."
-}
-
-fn Session.window_of(self, who: Relative) -> Window {
-  @game.office.lines.ticket_of(who)?.window else fail IllegalMove.not_in_line(who)
 }
 
 fn Session.order(edit self, who: Relative, move: Move) -> Text {
