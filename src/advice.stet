@@ -31,16 +31,11 @@ fn application_for(step: Step) -> Application {
 pub fn players_schedule(ahead: Schedule) -> Text {
   var parts = List<Text>()
   if not ahead.applications.is_empty() { parts.push(timetable(:you, ahead.applications)) }
-  parts.append(stuck_report(ahead))
+  for stuck in ahead.stuck { parts.push(narration.stuck_line(stuck)) }
   parts.push(
     if ahead.opens is some(hour) { "You would open on {date(hour)}." } else { "You wouldn't open." }
   )
   parts.join("\n")
-}
-
-// A line for each relative who's stuck.
-pub fn stuck_report(ahead: Schedule) -> List<Text> {
-  Family.you.relatives().filter_map(who => narration.stuck(who, (try ahead.stuck_at(who)).purpose))
 }
 
 fn timetable(family: Family, applications: [Application]) -> Text {

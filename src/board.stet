@@ -7,7 +7,7 @@ import ./lines { Ticket }
 import ./office { Office }
 import ./papers { Paper, needs }
 import ./people { Family, Relative, rivals }
-import ./schedule { look_ahead }
+import ./schedule { Stuck, look_ahead }
 import ./windows { Window }
 
 const width = 79
@@ -89,21 +89,20 @@ fn rival_row(office: Office, family: Family) -> List<Text> {
 
 fn relative_table(office: Office, lists: ErrandLists) -> Text {
   forms = office.forms_left(:you).with_noun("complaint form", "complaint forms")
-  never_started = look_ahead(office, lists).never_started
+  ahead = look_ahead(office, lists)
   var rows = List<Text>()
   for relative in Family.you.relatives() {
     rows.push("  {relative.title.pad_end(6)}{status(office, relative)}")
     list = lists.of(relative)
-    if not list.is_empty() { rows.push(errand_row(list, never_started.of(relative).size)) }
+    if not list.is_empty() { rows.push(errand_row(list, ahead.stuck_at(relative))) }
   }
 
   "You have ${office.household(:you).money} and {forms}.\n{rows.join("\n")}"
 }
 
-// The last `stuck_count` errands would never start, and the first of those is marked.
-fn errand_row(list: [Errand], stuck_count: Int) -> Text {
+fn errand_row(list: [Errand], stuck: Stuck?) -> Text {
   var names = list.map(errand => errand.text())
-  if stuck_count > 0 { names[list.size - stuck_count].add(" (STUCK)") }
+  if stuck?.position is some(at) { names[at].add(" (STUCK)") }
   "        then {names.join(", ")}"
 }
 

@@ -1,10 +1,10 @@
-// Puts the office's news and its objections into words.
+// Puts the office's news, its objections and who's stuck into words.
 import ./clock { date }
-import ./errands { Purpose }
 import ./household { Refusal, daily_allowance }
 import ./office { IllegalMove, News }
 import ./papers { Paper }
 import ./people { Relative }
+import ./schedule { Stuck }
 
 // Returns none for news that's too dull to print.
 pub fn report(news: News) -> Text? {
@@ -30,8 +30,8 @@ pub fn report(news: News) -> Text? {
 
 pub fn dated(hour: clock.Hour, sentence: Str) -> Text { "{date(hour).pad_end(9)}  {sentence}" }
 
-pub fn stuck(who: Relative, purpose: Purpose) -> Text {
-  "{who.title} is STUCK at {purpose.text()}."
+pub fn stuck_line(stuck: Stuck) -> Text {
+  "{stuck.relative.title} is STUCK at {stuck.errand.purpose.text()}."
 }
 
 fn stamp(paper: Paper, hour: clock.Hour) -> Text {

@@ -15,14 +15,18 @@ pub data Application {
   stamped: Hour?,  // This is none for a refusal.
 }
 
+// The first errand on a relative's list that would never start, and its position on that list.
+pub data Stuck { relative: Relative, errand: Errand, position: Int }
+
 pub data Schedule {
-  applications: List<Application>,  // Those that haven't been called yet, in order.
-  never_started: ErrandLists,
+  applications: List<Application>,  // Those that haven't been called yet, earliest first.
+  stuck: List<Stuck>,               // Gran's comes first, then Uncle's, and then Kid's.
   opens: Hour?,
 }
 
-// The first of a relative's errands that would never start.
-pub fn Schedule.stuck_at(self, who: Relative) -> Errand? { @never_started.of(who).first() }
+pub fn Schedule.stuck_at(self, who: Relative) -> Stuck? {
+  @stuck.first_where(stuck => stuck.relative == who)
+}
 
 pub fn look_ahead(office: Office, lists: ErrandLists) -> Schedule {
   var future = office.with_rivals_as_strangers(), left = copy lists
@@ -48,7 +52,15 @@ pub fn look_ahead(office: Office, lists: ErrandLists) -> Schedule {
   }
 
   applications.sort_by(application => (application.called, Int(application.relative)))
-  Schedule { applications, never_started: left, opens }
+  Schedule { applications, stuck: find_stuck(lists, left), opens }
+}
+
+// `never_started` is what's left of the lists when nothing more can start.
+fn find_stuck(lists: ErrandLists, never_started: ErrandLists) -> List<Stuck> {
+  Family.you.relatives().filter_map(relative => {
+    rest = never_started.of(relative)
+    Stuck { relative, errand: try rest.first(), position: lists.of(relative).size - rest.size }
+  })
 }
 
 // Whether a relative has nothing to do until another gets a stamp. Waiting brings an errand's time,

@@ -63,7 +63,7 @@ test "a rival who's going to be refused still gets a full visit, and any complai
 test "an errand that only lacks its fee isn't stuck, however many mornings it takes" {
   twelve = " photo".repeat(12)
   ahead = look_ahead(Office(), lists_of(["gran{twelve}", "uncle{twelve}", "kid{twelve}"]))
-  expect ahead.never_started == ErrandLists() and ahead.applications.size == 36
+  expect ahead.stuck.is_empty() and ahead.applications.size == 36
   expect ahead.applications.last()?.called == 82  // The tenth morning pays for the last three.
 }
 
@@ -129,7 +129,13 @@ fn expect_to_come_true(office: Office, lists: ErrandLists) {
   ahead = look_ahead(office, lists)
   var left = copy lists
   news = run_out(office, edit left)
-  expect ahead.never_started == left
+  expect ahead.stuck.map(stuck => stuck.relative)
+    == Relative.all.filter(who => not left.of(who).is_empty())
+  for Stuck { relative, errand, position } in ahead.stuck {
+    expect left.of(relative) == lists.of(relative)[position..]
+    expect left.of(relative).first() == errand
+  }
+
   expect ahead.opens
     == news.first_where(item => item.event is :stamped(who, :permit) and who.family == :you)?.hour
 

@@ -104,7 +104,8 @@ fn Session.order(edit self, who: Relative, move: Move) -> Text {
 
 // The answer to an accepted order goes on to say who's stuck, even if that isn't news.
 fn Session.confirm(self, take answer: Text) -> Text {
-  ([answer] + advice.stuck_report(look_ahead(@game.office, @lists))).join("\n")
+  ahead = look_ahead(@game.office, @lists)
+  ([answer] + ahead.stuck.map(stuck => narration.stuck_line(stuck))).join("\n")
 }
 
 fn Session.wait(edit self, hours: Int) -> Text {
@@ -129,9 +130,12 @@ fn Session.wait(edit self, hours: Int) -> Text {
     }
 
     earlier = replace(edit ahead, look_ahead(@game.office, @lists))
-    warnings = waiting.newly_stuck(earlier, ahead, @game.office.now)
-    reports.extend(warnings)
-    if waiting.should_stop(news, warnings, @lists, ahead) { break }
+    became_stuck = waiting.newly_stuck(earlier, ahead)
+    for stuck in became_stuck {
+      reports.push(narration.dated(@game.office.now, narration.stuck_line(stuck)))
+    }
+
+    if waiting.should_stop(news, became_stuck, @lists, ahead) { break }
   }
 
   reports.push("\n{@draw_board()}")

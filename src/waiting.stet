@@ -1,23 +1,21 @@
 // When a `wait N` stops early.
-import ./clock { Hour }
 import ./errands { ErrandLists }
-import ./narration
 import ./office { Event, News }
-import ./people { Family }
-import ./schedule { Schedule }
+import ./schedule { Schedule, Stuck }
 
-// Whether to stop after an hour that brought this news, and these warnings from `newly_stuck`.
-pub fn should_stop(news: [News], warnings: [Text], lists: ErrandLists, ahead: Schedule) -> Bool {
-  not warnings.is_empty() or news.any(item => is_for_player(item.event, lists, ahead))
+// Whether to stop after an hour that brought this news, and in which these relatives became stuck.
+pub fn should_stop(
+  news: [News],
+  became_stuck: [Stuck],
+  lists: ErrandLists,
+  ahead: Schedule,
+) -> Bool {
+  not became_stuck.is_empty() or news.any(item => is_for_player(item.event, lists, ahead))
 }
 
-// A line of news for each relative who's stuck, and wasn't in the earlier schedule.
-pub fn newly_stuck(earlier: Schedule, ahead: Schedule, now: Hour) -> List<Text> {
-  Family.you.relatives()
-    .filter(who => earlier.stuck_at(who) is none)
-    .filter_map(
-      who => narration.dated(now, narration.stuck(who, (try ahead.stuck_at(who)).purpose))
-    )
+// Those who are stuck, and weren't in the earlier schedule.
+pub fn newly_stuck(earlier: Schedule, ahead: Schedule) -> List<Stuck> {
+  ahead.stuck.filter(stuck => earlier.stuck_at(stuck.relative) is none)
 }
 
 // Whether the player might want to change their orders on hearing this.

@@ -2,7 +2,7 @@ import random
 import ./helpers { give_random_list, session_after, stuck_lines }
 import ./office { Office }
 import ./papers { Paper }
-import ./people { rivals }
+import ./people { Family, rivals }
 import ./session { Session }
 
 test "a long wait stops at news for the player" {
