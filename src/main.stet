@@ -1,9 +1,9 @@
 // Please Take a Number: reads the player's lines, and prints the session's answers.
 import cli
 import io
-import ./advice
 import ./errands { ErrandLists }
 import ./game { Game }
+import ./hints
 import ./household { Household }
 import ./lines { Lines }
 import ./office { Office }
@@ -31,7 +31,7 @@ claim never uses rival.take_turn except [Game.end_turn]
 claim never uses Office.play except [
   Game.play,
   rival.take_turn,
-  advice.hint,
+  hints.hint,
   ErrandLists.take_orders,
   schedule.look_ahead,
 ]

@@ -1,12 +1,12 @@
 import random
-import ./advice
 import ./helpers {
   complaint_at, lists_of, random_own_relative, random_relative, random_requests, random_window,
 }
 import ./office { Move, News }
+import ./timetables
 
 fn printed(office: Office, lines: [Str]) -> Text {
-  advice.players_schedule(look_ahead(office, lists_of(lines)))
+  timetables.players_schedule(look_ahead(office, lists_of(lines)))
 }
 
 expect printed(Office(), []) == "You wouldn't open."

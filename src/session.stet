@@ -1,14 +1,15 @@
 // The conversation with the player: a line comes in, and text goes out.
-import ./advice
 import ./board
 import ./commands { BadCommand, Command }
 import ./errands { ErrandLists }
 import ./game { Game }
+import ./hints
 import ./narration
 import ./office { IllegalMove, Move, mover }
 import ./people { Relative }
 import ./schedule { look_ahead }
 import ./texts
+import ./timetables
 import ./waiting
 
 pub type Session {
@@ -76,9 +77,9 @@ fn Session.obey(edit self, command: Command) -> Text {
     :show_errands(who) => @recite_errands(who)
     :wait(hours) => @wait(hours)
     :look => @draw_board()
-    :schedule => advice.players_schedule(look_ahead(@game.office, @lists))
-    :plans => advice.rival_plans(@game.office, @game.rivals_who_have_moved())
-    :hint => advice.hint(@game.office)
+    :schedule => timetables.players_schedule(look_ahead(@game.office, @lists))
+    :plans => timetables.rival_plans(@game.office, @game.rivals_who_have_moved())
+    :hint => hints.hint(@game.office)
     :help => texts.help
     :quit => {
       @is_over = true

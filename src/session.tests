@@ -14,8 +14,8 @@ test "look, plans, hint and help only answer, and change nothing" {
   var session = Session(1)
   office = copy session.game.office
   expect session.respond("look") == board.draw(office, ErrandLists())
-  expect session.respond("plans") == advice.rival_plans(office, [])
-  expect session.respond("hint") == advice.hint(office)
+  expect session.respond("plans") == timetables.rival_plans(office, [])
+  expect session.respond("hint") == hints.hint(office)
   expect session.respond("help") == texts.help
   expect session.game.office == office and not session.is_over
 }

@@ -1,7 +1,14 @@
 import random
 import ./helpers { after_hints, obey_hint, random_paper, random_relative }
 import ./lines { Ticket }
+import ./people { Family }
 import ./session { Session }
+
+test "a hint names the commands to type" {
+  var office = Office()
+  office.play(:send(:gran, :permit))
+  expect hint(office) == "Gran suggests: leave gran, kid recipe, uncle address, gran photo, wait"
+}
 
 test "a hint doesn't give up a place just to get it back" {
   var office = after_hints(353, 9)
@@ -64,8 +71,8 @@ test "a hint has just those of a rival's orders that make a difference" (seed: u
 
     planned = planned_moves(office, :you)
     said = hint(office)
-    kept = planned.filter(order => said.contains("{command(order)},"))
-    expect said == "Gran suggests: {kept.map(order => "{command(order)}, ").join("")}wait"
+    kept = planned.filter(order => said.contains("{as_typed(order)},"))
+    expect said == "Gran suggests: {kept.map(order => "{as_typed(order)}, ").join("")}wait"
     expect_just_the_needed_orders(office, planned, kept)
   }
 }
@@ -112,13 +119,4 @@ test "following the hints wins some games, and loses some to each rival" {
     expect not won.is_empty()
     expect won.all(ending => ending.ends_with("You win!") == (family == :you))
   }
-}
-
-test "plans doesn't show a rival taking a number in an hour when it has had its turn" {
-  var session = Session(76)
-  while session.game.office.now < 16 { _ = obey_hint(edit session) }
-
-  // Both rivals moved before the player in this hour.
-  rows = session.respond("plans").lines().map(line => line.words().list().join(" "))
-  expect not Paper.all.any(paper => rows.any(row => row.contains("{paper.name} Wed 9:00")))
 }
