@@ -4,6 +4,7 @@ import ./forecast { forecast }
 import ./office { Move, Office, has_form_for_today, mover }
 import ./papers { Paper }
 import ./people { Family, Relative, relative_count }
+import ./what_if { after_moves, play_legal }
 import ./windows { Window }
 
 pub const max_errands = 12
@@ -219,7 +220,7 @@ pub fn ErrandLists.take_orders(edit self, office: Office) -> List<Move> {
     errand = @of(who).first() else continue
     if not can_start(after, who, errand) { continue }
     order = errand.purpose.order_for(who)
-    after = with_order(after, order)
+    play_legal(edit after, order)
     orders.push(order)
     _ = @by_relative[Int(who)].remove(0)
   }
@@ -237,17 +238,11 @@ fn can_start(office: Office, who: Relative, errand: Errand) -> Bool {
 }
 
 fn adds_refusal(office: Office, order: Move) -> Bool {
-  after = with_order(office, order)
+  after = after_moves(office, [order])
   Family.you.relatives().any(who => not faces_refusal(office, who) and faces_refusal(after, who))
 }
 
 // Whether a relative's forecast says BUT.
 fn faces_refusal(office: Office, who: Relative) -> Bool {
   office.lines.ticket_of(who) is some(ticket) and forecast(office, ticket).refusal is not none
-}
-
-pub fn with_order(take office: Office, order: Move) -> Office {
-  office.play(order) catch _ { panic("a list only gives legal orders") }
-
-  office
 }

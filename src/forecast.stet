@@ -1,4 +1,5 @@
 // Works out how a relative's visit will go, if nobody moves.
+// what_if.stet compares the ways to predict.
 import ./clock { Hour }
 import ./household { Refusal, daily_allowance, lack }
 import ./lines { Ticket }

@@ -3,6 +3,7 @@ import ./office { Move, Office }
 import ./papers { Paper }
 import ./people { Relative }
 import ./rival { planned_moves }
+import ./what_if { after_moves }
 import ./windows { Window }
 
 // What a rival would do in the player's place, apart from complaining.
@@ -27,11 +28,7 @@ fn without_round_trips(office: Office, moves: [Move]) -> List<Move> {
 
 // Who would stand in each line after these moves, and for which paper.
 fn lines_after(office: Office, moves: [Move]) -> List<List<(Relative?, Paper?)>> {
-  var after = copy office
-  for move in moves {
-    after.play(move) catch _ { panic("a hint only has legal moves") }
-  }
-
+  after = after_moves(office, moves)
   Window.all.map(window => after.lines.at(window).map(ticket => (ticket.holder, ticket.paper)))
 }
 

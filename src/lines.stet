@@ -103,6 +103,7 @@ pub fn Lines.call(edit self, window: Window, visit: Visit) {
 }
 
 // When a waiting ticket should be called, if those ahead of it stay and are all served.
+// what_if.stet compares the ways to predict.
 pub fn Lines.expected_call(self, ticket: Ticket, now: Hour) -> Hour {
   @free_after(ticket.window, ticket.number, now)
 }

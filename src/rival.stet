@@ -4,6 +4,7 @@ import ./office { Move, Office, mover }
 import ./people { Family }
 import ./plan { Plan }
 import ./planner { departures, due_moves, is_committed, make_plan }
+import ./what_if { after_moves, play_legal }
 
 // The moves that a family's best plan calls for in this hour.
 pub fn planned_moves(office: Office, family: Family) -> List<Move> {
@@ -14,9 +15,7 @@ pub fn planned_moves(office: Office, family: Family) -> List<Move> {
   if leaving.is_empty() { return due_moves(office, plan) }
 
   // Leaving shortens the lines, so the times have to be worked out again.
-  var after = copy office
-  for move in leaving { play(edit after, move) }
-  leaving + planned_moves(after, family)
+  leaving + planned_moves(after_moves(office, leaving), family)
 }
 
 pub fn take_turn(edit office: Office, family: Family) {
@@ -31,8 +30,8 @@ pub fn take_turn(edit office: Office, family: Family) {
     ticket.holder?.family == family or (old office).lines.tickets.has(ticket)
   }
 
-  for move in planned_moves(office, family) { play(edit office, move) }
-  if best_complaint(office, family) is some(move) { play(edit office, move) }
+  for move in planned_moves(office, family) { play_legal(edit office, move) }
+  if best_complaint(office, family) is some(move) { play_legal(edit office, move) }
 }
 
 // How far behind them the player can be, in hours, and still be thought worth a complaint.
@@ -54,8 +53,7 @@ fn best_complaint(office: Office, family: Family) -> Move? {
 
   var best: Move? = none, best_gain = 0
   for move in possible_complaints(office, family, players_plan) {
-    var after = copy office
-    play(edit after, move)
+    after = after_moves(office, [move])
     harm = (make_plan(after, :you).finish() else continue) - players_finish
     if harm <= 0 { continue }
     cost = (make_plan(after, family).finish() else continue) - own_finish
@@ -96,8 +94,4 @@ fn possible_complaints(office: Office, family: Family, players_plan: Plan) -> Li
 fn is_ahead_of_player(office: Office, ticket: Ticket) -> Bool {
   office.lines.at(ticket.window)
     .any(other => other.number > ticket.number and other.holder?.family == Family.you)
-}
-
-fn play(edit office: Office, move: Move) {
-  office.play(move) catch _ { panic("a rival only chooses legal moves") }
 }

@@ -74,7 +74,7 @@ fn best_gain(office: Office, family: Family) -> Int {
   possible_complaints(office, family, players_plan)
       .filter_map(move => {
         var after = copy office
-        play(edit after, move)
+        play_legal(edit after, move)
         is_delayed = (try make_plan(after, :you).finish()) > (try players_plan.finish())
         if is_delayed { players_lag(after, family) - lag } else { none }
       })

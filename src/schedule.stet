@@ -1,11 +1,12 @@
 // Works out what the player's numbers and lists will do, by running the clerks on a copy of the
-// office in which nobody else moves or arrives.
+// office in which nobody else moves or arrives. what_if.stet compares the ways to predict.
 import ./clock { Hour }
-import ./errands { Errand, ErrandLists, with_order }
+import ./errands { Errand, ErrandLists }
 import ./household { lack }
 import ./office { Office }
 import ./papers { Paper }
 import ./people { Family, Relative }
+import ./what_if { play_legal }
 
 pub data Application {
   relative: Relative,
@@ -33,7 +34,7 @@ pub fn look_ahead(office: Office, lists: ErrandLists) -> Schedule {
   var applications = List<Application>(), joined = Map<Relative, Hour>(), opens: Hour? = none
   _ = future.take_news()
   while not Family.you.relatives().all(who => is_done(future, left, who)) {
-    for order in left.take_orders(future) { future = with_order(future, order) }
+    for order in left.take_orders(future) { play_legal(edit future, order) }
     future.pass_hour()
     for news in future.take_news() {
       match news.event {
