@@ -19,7 +19,7 @@ None.
    orders just before each hour's wait.
 9. `schedule` changes nothing, and comes true to the hour for as long as its assumptions hold.
 10. A number that's taken just to complain, from a list or not, holds up its line for an ordinary
-    visit plus 2 hours, and costs no money.
+    visit plus 2 hours, and costs no money, unless a paper is then asked for on it.
 11. Retyping an errand unchanged never changes its time.
 12. While the game goes on, nobody is stuck after an accepted order, a new list or a wait unless its
     answer says so. A wait says so on its board.
@@ -29,12 +29,12 @@ None.
 
 - The office is open from 9:00 to 17:00, Monday to Friday. Lines stay overnight, and papers only
   age in office hours.
-- A family starts with $22, and gets $5 each morning. It pays when its number is called.
-  If several are called in one hour, it pays in the order that the board lists the windows.
+- A family starts with $22, and gets $5 each morning. If several of its numbers are called in one
+  hour, it pays in the order that the board lists the windows.
 - Papers belong to the whole family, and are shown and not handed over. A new copy replaces the
   old one when it's stamped.
-- A paper has to be valid when the number is called, and may expire while the clerk works. At its
-  expiry hour it's already expired.
+- A paper that's been shown may expire while the clerk works. At its expiry hour it's already
+  expired.
 - A visit gets one paper. A refusal costs no money, but takes the clerk an hour, and the place is
   lost. So does a rival's change of mind at the window.
 - Lunch stops a clerk from calling numbers, and interrupts a visit that has begun.
@@ -63,11 +63,14 @@ None.
 - A line with several mistakes is refused for the first, reading from the left. A thirteenth errand
   is only one too many once its paper or window has been read.
 - Rivals and `hint` don't see your lists.
+- A forecast that already says BUT holds back no errand.
 - A list reserves no form, so a typed complaint can use up the one it needs. If two listed
   complaints are due in one hour, the relative who's considered first gets the day's form.
 - In `schedule`, a visit that has begun or is only for a complaint has no row, but a permit that's
   already paid for still opens the stand.
+- A hint sees a complaint through, as a rival does, so it never gives up a number that has one on
+  it.
 - A hint leaves out the two orders that give up a place and take it again, if the lines would have
   the same people and papers in the same order without them. It keeps both if the relative would go
   further back, or come back for another paper. Rivals still make such moves.
-- Commands ignore case, and `send` may come before `gran address`. The end of input ends the game.
+- Commands ignore case, `send` may come before `gran address`, and a time may be `at tue 10:00`.

@@ -103,7 +103,7 @@ fn Session.order(edit self, who: Relative, move: Move) -> Text {
   @confirm("{who.title} {board.status(@game.office, who)}.")
 }
 
-// The answer to an accepted order goes on to say who's stuck, even if that isn't news.
+// The answer to an accepted order or a new list also says who's stuck, even if that isn't news.
 fn Session.confirm(self, take answer: Text) -> Text {
   ahead = look_ahead(@game.office, @lists)
   ([answer] + ahead.stuck.map(stuck => narration.stuck_line(stuck))).join("\n")
